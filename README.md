@@ -1,0 +1,3 @@
+# Words Under the Dolphins
+
+A game for the terminal about restoring the inscriptions of mosaic floors. SPEC.md has the brief.
