@@ -1,0 +1,97 @@
+// A hole in a word, and the test that a restoration has to pass to fill it.
+import ./letters { Side, Stroke, is_lettering, width }
+
+// `head` and `tail` are the word's surviving letters on each side of the hole. `space` is the
+// hole's width in stones, counting the letters that the strokes at its edges belong to.
+pub data Gap { head: Text = "", space: Int, tail: Text = "", strokes: List<Stroke> = [] }
+
+// How many stones a mosaicist could gain or lose by crowding or spreading a word.
+pub const leeway = 1
+
+pub type Objection = not_letters | too_wide | too_narrow | against(Stroke)
+
+// Proposed letters that have passed the test. There's no other way to make one.
+pub type Restoration { pub readonly gap: Gap, pub readonly letters: Text }
+  claim @gap.space - 1 <= width(@letters) <= @gap.space + 1
+  // Nothing in it can close the brackets early.
+  claim @letters.size > 0 and is_lettering(@letters)
+
+fn is_explained(stroke: Stroke, letters: Str) -> Bool {
+  require letters.size > 0
+
+  match stroke.side {
+    :left => stroke.allows(letters[0])
+    :right => stroke.allows(letters[letters.size - 1])
+  }
+}
+
+pub fn Gap.restore(self, letters: Str) -> Restoration {
+  claim if succeeds { result.gap == self and result.letters == letters }
+  claim succeeds
+    == (letters.size > 0
+      and is_lettering(letters)
+      and @space - 1 <= width(letters) <= @space + 1
+      and every stroke in @strokes { is_explained(stroke, letters) })
+
+  if letters.is_empty() or not is_lettering(letters) { fail Objection.not_letters }
+  if width(letters) - leeway > @space { fail Objection.too_wide }
+  if width(letters) + leeway < @space { fail Objection.too_narrow }
+  if @strokes.first_where(stroke => not is_explained(stroke, letters)) is some(stroke) {
+    fail Objection.against(stroke)
+  }
+
+  Restoration { gap: self, letters }
+}
+
+// Returns the letters that the hole would need for the word to stand here, or none if the word
+// disagrees with the surviving letters or leaves nothing for the hole.
+pub fn Gap.missing_from(self, word: Str) -> Str? {
+  claim if result is some(missing) { missing.size > 0 and word == @head + missing + @tail }
+
+  rest = try word.strip_prefix(@head)
+  missing = try rest.strip_suffix(@tail)
+  if missing.is_empty() { none } else { missing }
+}
+
+// Tests a whole word, surviving letters and all.
+pub fn Gap.fit(self, word: Str) -> Restoration? {
+  claim if result is some(fitted) { fitted.gap == self and fitted.word() == word }
+
+  missing = try @missing_from(word)
+  @restore(missing) catch _ { none }
+}
+
+// People type either the whole word or only its missing letters. Returns the missing letters.
+pub fn Gap.letters_meant(self, typed: Str) -> Text {
+  missing = @missing_from(typed) else return typed
+  is_only_the_missing = @fit(typed) is none and @fit(@head + typed + @tail) is not none
+  if is_only_the_missing { typed } else { missing }
+}
+
+// The one way in which proposed letters are written out, whether or not they were accepted.
+pub fn Gap.bracketed(self, letters: Str) -> Text { "{@head}[{letters}]{@tail}" }
+
+pub fn Restoration.text(self) -> Text {
+  claim result == @gap.head + "[" + @letters + "]" + @gap.tail
+
+  @gap.bracketed(@letters)
+}
+
+// For comparing with other words, and never for showing.
+pub fn Restoration.word(self) -> Text { @gap.head + @letters + @gap.tail }
+
+// A loose piece of floor that joins one edge of a hole.
+pub data Fragment { side: Side, letters: Text }
+
+// The stroke at that edge is part of a whole letter again, so it goes.
+pub fn Gap.joined(self, fragment: Fragment) -> Gap {
+  claim result.head.starts_with(@head) and result.tail.ends_with(@tail)
+  claim result.space + width(fragment.letters) == @space
+
+  space = @space - width(fragment.letters)
+  strokes = @strokes.filter(stroke => stroke.side != fragment.side)
+  match fragment.side {
+    :left => Gap { head: @head + fragment.letters, space, tail: @tail, strokes }
+    :right => Gap { head: @head, space, tail: fragment.letters + @tail, strokes }
+  }
+}
