@@ -1,0 +1,40 @@
+// Lays out the lines of one reply.
+import unicode/wrapping
+
+pub const columns = 76
+
+pub type Page { lines: List<Text> = [] }
+
+pub fn Page.new() -> Page { Page {} }
+
+// Adds a line as it is, for a drawing or a table.
+pub fn Page.row(edit self, line: Str) { @lines.push(line.trim_end()) }
+
+// Leaves one blank line before whatever comes next.
+pub fn Page.space(edit self) {
+  if @lines.last() is some(last) and not last.is_empty() { @lines.push("") }
+}
+
+// Wraps the text, with `lead` before its first line, and the others indented to match.
+pub fn Page.item(edit self, lead: Str, text: Str) {
+  indent = " ".repeat(lead.size)
+  for at, line in wrapping.at_spaces(text, F64(columns - lead.size), word => F64(word.size)) {
+    @row(if at == 0 { lead + line } else { indent + line })
+  }
+}
+
+pub fn Page.say(edit self, text: Str) {
+  @space()
+  @item("", text)
+}
+
+pub fn Page.text(self) -> Text { @lines.join("\n") }
+
+test "paragraphs are parted by one blank line, and an item hangs from its lead" {
+  var page = Page()
+  page.say("One.")
+  page.space()
+  page.say("Two.")
+  page.item("  * ", "stone ".repeat(13))
+  expect page.text() == "One.\n\nTwo.\n  *{" stone".repeat(12)}\n    stone"
+}
