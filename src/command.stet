@@ -1,11 +1,21 @@
 // Reads a line that the player typed.
-import ./floors { Floor }
+import ./floors { Floor, GapId }
 
-pub type Command = help | map | brush(Floor) | look(Floor) | quit
+pub type Command =
+  | help
+  | map
+  | brush(Floor)
+  | look(Floor)
+  | study(GapId)
+  | restore(GapId, typed: Text)
+  | erase(GapId)
+  | quit
 
 pub table Mistake | advice: Str {
   unknown         | "I don't follow that. Type 'help' for what you can do."
   floor           | "Which floor? They're numbered 1 to 9, as in 'brush 1' or 'look 1'."
+  gap             | "Which gap? Give its floor and its letter, as in 1a."
+  wording         | "Each gap lies within one word. Give the gap and that word, as in 'restore 1a APOLLO'."
 }
 
 fn parse_floor(word: Str) -> Floor? { Floor.numbered(try word.to_int()) }
@@ -13,6 +23,23 @@ fn parse_floor(word: Str) -> Floor? { Floor.numbered(try word.to_int()) }
 fn one_floor(words: [Str]) -> Floor {
   [word] = words else fail Mistake.floor
   parse_floor(word) else fail Mistake.floor
+}
+
+fn parse_gap(word: Str) -> GapId? {
+  [digit, letter] = word.bytes else return none
+  if not letter.is_letter() { return none }
+  GapId { floor: try Floor.numbered(try digit.to_digit(10)), letter: Char(letter) }
+}
+
+fn one_gap(words: [Str]) -> GapId {
+  [word] = words else fail Mistake.gap
+  parse_gap(word) else fail Mistake.gap
+}
+
+// The player may type the brackets too, as a scholar would.
+fn restoration(words: [Str]) -> Command {
+  [label, word] = words else fail Mistake.wording
+  :restore(one_gap([label]), word.upper_ascii().replace("[", "").replace("]", ""))
 }
 
 pub fn parse(line: Str) -> Command {
@@ -23,7 +50,12 @@ pub fn parse(line: Str) -> Command {
     ["map"] => :map
     ["brush", ..] => :brush(one_floor(words[1..]))
     ["look", ..] => :look(one_floor(words[1..]))
+    ["study", ..] => :study(one_gap(words[1..]))
+    ["restore", ..] => restoration(words[1..])
+    ["erase", ..] => :erase(one_gap(words[1..]))
     ["quit"] => :quit
+    [label] if parse_gap(label) is some(id) => :study(id)
+    [label, ..] if parse_gap(label) is not none => restoration(words)
     else => fail Mistake.unknown
   }
 }
@@ -32,4 +64,13 @@ test "case and spacing don't matter" { expect parse("  BRUSH \t 3 ") == :brush(:
 
 test "a floor has to be on the plan" {
   expect parse(each("look", "look 0", "look 10", "look x", "look 1 2")) fails :floor
+}
+
+test "a restoration can be typed in several ways" {
+  expect parse(each("restore 2b vow", "2B Vow", "2b [VOW]", "restore 2b v[ow]"))
+    == :restore(GapId { floor: :merchant, letter: 'b' }, "VOW")
+  expect parse(each("restore", "restore 2b", "2b a vow")) fails :wording
+  expect parse(
+    each("study", "study 2", "study 0a", "study 22", "study é", "restore b2 vow")
+  ) fails :gap
 }

@@ -37,3 +37,32 @@ pub fn Evidence.gap_ids(self) -> List<GapId> {
 pub fn Evidence.gaps_on(self, floor: Floor) -> List<GapId> {
   @gap_ids().filter(id => id.floor == floor)
 }
+
+// Returns none for a word that has lost any letter, whatever has been guessed about it.
+pub fn Evidence.surviving(self, word: Word) -> Text? {
+  match word {
+    :intact(text) => text
+    :damaged(id) => if @damage.get(id)?.remains is some(:mended(text)) { text } else { none }
+  }
+}
+
+// The surviving words on each side of a place, as far as the line's end or the next gap. They're
+// in the order they're read.
+pub data Context { before: List<Text>, after: List<Text> }
+
+pub fn Evidence.context_in(self, line: [Word], at: Int) -> Context {
+  var before = List<Text>(), after = List<Text>()
+  for word in reverse line[..at] { before.insert(0, @surviving(word) else break) }
+  for word in line[at + 1..] { after.push(@surviving(word) else break) }
+  Context { before, after }
+}
+
+pub fn Evidence.context_of(self, id: GapId) -> Context {
+  for passage in @passages {
+    for line in passage.lines {
+      if line.find(:damaged(id)) is some(at) { return @context_in(line, at) }
+    }
+  }
+
+  panic("the gap has been uncovered")
+}

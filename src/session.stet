@@ -1,8 +1,10 @@
 // One sitting of the game: a line comes in, and a reply goes out.
 import ./command { Command }
-import ./dig { Dig }
-import ./floors { Floor }
+import ./floors { Floor, GapId }
+import ./game { Game, NotOpen }
+import ./gap { Objection }
 import ./page { Page }
+import ./talk
 import ./view
 
 const title = [
@@ -16,14 +18,17 @@ const title = [
 
 const commands = [
   ("map", "see the site, and how many days are left"),
-  ("brush 1", "spend a day clearing floor 1's panel, and another on its border"),
+  ("brush 1", "spend a day on floor 1: its panel first, then its border"),
   ("look 1", "read floor 1 again"),
+  ("study 1a", "see gap 1a stone by stone (or just type '1a')"),
+  ("restore 1a WORD", "propose a word, in pencil (or just '1a WORD')"),
+  ("erase 1a", "rub out a pencilled word"),
   ("quit", "go home. Nothing is saved"),
 ]
 
-pub type Session { dig: Dig, pub readonly is_over: Bool = false }
+pub type Session { game: Game, pub readonly is_over: Bool = false }
 
-pub fn Session.new(seed: Int) -> Session { Session { dig: Dig(seed) } }
+pub fn Session.new(seed: Int) -> Session { Session { game: Game(seed) } }
 
 pub fn welcome(seed: Int) -> Text {
   var page = Page()
@@ -41,7 +46,7 @@ fn help(edit page: Page) {
 }
 
 fn Session.brush(edit self, edit page: Page, floor: Floor) {
-  _ = @dig.brush(floor) catch reason {
+  _ = @game.brush(floor) catch reason {
     return page.say(match reason {
       :not_opened => "That trench won't be opened until season {floor.season}."
       :already_clear => "That floor is as clean as it will ever be."
@@ -49,16 +54,36 @@ fn Session.brush(edit self, edit page: Page, floor: Floor) {
     })
   }
 
-  view.draw_floor(edit page, @dig.evidence, floor)
-  page.say(view.calendar(@dig))
+  view.draw_floor(edit page, @game, floor)
+  page.say(view.calendar(@game.dig))
+}
+
+fn Session.restore(edit self, edit page: Page, id: GapId, typed: Str) {
+  gap = @game.gap_at(id)
+  letters = gap.letters_meant(typed)
+  draft = @game.restore(id, letters) catch Objection(objection) {
+    return page.say(talk.refusal(gap, letters, objection))
+  }
+
+  page.say("Dr. Quarrie kneels with her ruler. {talk.acceptance(draft)}")
+  page.say("{draft.text()} is pencilled in at {id.label()}.")
+}
+
+table explain(reason: NotOpen) -> Str {
+  :not_uncovered => "No such gap has been uncovered."
+  :mended        => "Fragments have filled that gap, so there's nothing left to guess."
 }
 
 fn Session.obey(edit self, edit page: Page, order: Command) {
   match order {
     :help => help(edit page)
-    :map => view.site_plan(edit page, @dig)
+    :map => view.site_plan(edit page, @game.dig)
     :brush(floor) => @brush(edit page, floor)
-    :look(floor) => view.draw_floor(edit page, @dig.evidence, floor)
+    :look(floor) => view.draw_floor(edit page, @game, floor)
+    :study(id) => view.draw_gap(edit page, @game, id, @game.gap_at(id))
+    :restore(id, typed) => @restore(edit page, id, typed)
+    :erase(id) =>
+      page.say(if @game.erase(id) { "Rubbed out." } else { "Nothing is pencilled there." })
     :quit => {
       page.say("You pull the tarpaulins over the dolphins, and go home.")
       @is_over = true
@@ -69,6 +94,6 @@ fn Session.obey(edit self, edit page: Page, order: Command) {
 pub fn Session.respond(edit self, line: Str) -> Text {
   order = command.parse(line) catch mistake { return mistake.advice }
   var page = Page()
-  @obey(edit page, order)
+  @obey(edit page, order) catch reason { return explain(reason) }
   page.text()
 }

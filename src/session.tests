@@ -1,8 +1,9 @@
-// Plays the lines in town 1, and returns the last reply.
+// Plays the lines in town 1, and returns the last reply as one line, so that it doesn't matter
+// where a sentence was wrapped.
 fn play(lines: [Str]) -> Text {
   var session = Session(1), reply = ""
   for line in lines { reply = session.respond(line) }
-  reply
+  reply.words().list().join(" ")
 }
 
 test "a floor can be read only once it's been brushed" {
@@ -15,11 +16,34 @@ test "a floor can be read only once it's been brushed" {
 test "the map shows how far each floor has got" {
   map = play(["brush 1", "brush 1", "brush 2", "map"])
   expect map.contains("Season 1 of 3, with 2 days")
-  expect map.contains("Court         clear") and map.contains("Philo        border still buried")
-  expect map.contains("Baths                 buried") and map.contains("opens in season 3")
+  expect map.contains("Court clear") and map.contains("Philo border still buried")
+  expect map.contains("Baths buried") and map.contains("opens in season 3")
 }
 
 test "a refused brushing says why" {
   expect play(["brush 4"]) == "That trench won't be opened until season 2."
   expect play(["brush 1", "brush 1", "brush 1"]) == "That floor is as clean as it will ever be."
+}
+
+test "an accepted word appears on the floor in brackets, until it's erased" {
+  expect play(["brush 1", "1a hermes"]).contains("[HERMES] needs 26 stones, and the gap has 25.")
+  expect play(["brush 1", "1a hermes", "look 1"]).contains("THANKS BE TO [HERMES]")
+  expect play(["brush 1", "1a hermes", "erase 1a", "look 1"]).contains("THANKS BE TO [..1a..]")
+}
+
+test "a refused word is explained, and leaves no mark" {
+  (typed, reason) = each(
+    ("poseidon", "[POSEIDON] needs 31 stones"),
+    ("zeus", "[ZEUS] needs 16 stones"),
+    ("apollo", "a full upright"),
+    ("h3rmes", "A to Z"),
+  )
+  expect play(["brush 1", "1a {typed}"]).contains(reason)
+  expect play(["brush 1", "1a {typed}", "look 1"]) == play(["brush 1", "look 1"])
+}
+
+test "only an uncovered gap can be studied" {
+  expect play(["brush 1", "1a"]).contains("Gap 1a is 25 stones wide")
+  expect play(["brush 1", each("study 2a", "study 1c", "2a pearls")])
+    == "No such gap has been uncovered."
 }

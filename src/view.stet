@@ -1,8 +1,12 @@
 // Draws the site and its floors.
+import ./closeup
 import ./dig { Dig }
-import ./evidence { Evidence, Passage, Word }
-import ./floors { Floor, picture, seasons }
+import ./evidence { Passage, Word }
+import ./floors { Floor, GapId, picture, seasons }
+import ./game { Game }
+import ./gap { Gap }
 import ./page { Page }
+import ./talk
 
 const frame_columns = 60
 
@@ -24,12 +28,12 @@ pub fn site_plan(edit page: Page, dig: Dig) {
   }
 }
 
-fn word_text(evidence: Evidence, word: Word) -> Text {
+fn word_text(game: Game, word: Word) -> Text {
   match word {
     :intact(text) => text
-    :damaged(id) => match evidence.damage_at(id).remains {
+    :damaged(id) => match game.dig.evidence.damage_at(id).remains {
       :mended(text) => text
-      :broken(gap) => gap.bracketed("..{id.label()}..")
+      :broken(gap) => game.drafts.get(id)?.text() else gap.bracketed("..{id.label()}..")
     }
   }
 }
@@ -39,7 +43,7 @@ fn framed(text: Str) -> Text {
   "  |{(margin + text).pad_end(frame_columns)}|"
 }
 
-fn draw_passage(edit page: Page, evidence: Evidence, passage: Passage) {
+fn draw_passage(edit page: Page, game: Game, passage: Passage) {
   rule = match passage.part {
     :panel => "~^".repeat(frame_columns / 2)
     :border => "-".repeat(frame_columns)
@@ -48,21 +52,44 @@ fn draw_passage(edit page: Page, evidence: Evidence, passage: Passage) {
   page.say(picture(passage.floor, passage.part))
   page.row("  +{rule}+")
   for line in passage.lines {
-    page.row(framed(line.map(word => word_text(evidence, word)).join(" ")))
+    page.row(framed(line.map(word => word_text(game, word)).join(" ")))
   }
 
   page.row("  +{rule}+")
 }
 
-pub fn draw_floor(edit page: Page, evidence: Evidence, floor: Floor) {
+fn gap_status(game: Game, id: GapId) -> Text {
+  gap = game.dig.evidence.open_gap(id) else return "mended with fragments"
+  if game.drafts.get(id) is some(draft) { return "{draft.text()} is in pencil" }
+  "{gap.space} stones wide"
+}
+
+pub fn draw_floor(edit page: Page, game: Game, floor: Floor) {
+  evidence = game.dig.evidence
   page.say("Floor {floor.number()}: {floor.title}")
   for passage in evidence.passages {
-    if passage.floor == floor { draw_passage(edit page, evidence, passage) }
+    if passage.floor == floor { draw_passage(edit page, game, passage) }
   }
+
+  page.space()
+  for id in evidence.gaps_on(floor) { page.item("  {id.label()}  ", gap_status(game, id)) }
 
   if not evidence.has(floor, :panel) {
     page.say("It's still under the soil.")
   } else if not evidence.has(floor, :border) {
     page.say("The border is still buried. Another 'brush {floor.number()}' would clear it.")
   }
+}
+
+pub fn draw_gap(edit page: Page, game: Game, id: GapId, gap: Gap) {
+  context = game.dig.evidence.context_of(id)
+  page.say((context.before + [word_text(game, :damaged(id))] + context.after).join(" "))
+  page.space()
+  for row in closeup.rows(context.before, gap, context.after) { page.row("  {row}") }
+
+  page.say(
+    "Gap {id.label()} is {gap.space} stones wide, give or take one. Most letters need 4 stones, but"
+      + " I needs 2, N needs 5, and M and W need 6."
+  )
+  for stroke in gap.strokes { page.say(talk.stroke_report(stroke)) }
 }
