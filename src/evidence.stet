@@ -66,3 +66,36 @@ pub fn Evidence.context_of(self, id: GapId) -> Context {
 
   panic("the gap has been uncovered")
 }
+
+// The word can be read on this floor with no letter guessed.
+pub spec fn Evidence.attests(self, floor: Floor, text: Text) -> Bool {
+  any passage in @passages {
+    passage.floor == floor and any line in passage.lines {
+      any word in line {
+        match word {
+          :intact(letters) => letters == text
+          :damaged(id) => @damage.get(id) is some(found) and found.remains == :mended(text)
+        }
+      }
+    }
+  }
+}
+
+pub data Sighting { floor: Floor, word: Text, context: Context }
+
+// Every word that survives whole.
+pub fn Evidence.sightings(self) -> List<Sighting> {
+  claim every sighting in result { @attests(sighting.floor, sighting.word) }
+
+  var found = List<Sighting>()
+  for passage in @passages {
+    for line in passage.lines {
+      for at, word in line {
+        text = @surviving(word) else continue
+        found.push(Sighting { floor: passage.floor, word: text, context: @context_in(line, at) })
+      }
+    }
+  }
+
+  found
+}

@@ -1,0 +1,91 @@
+// How Dr. Quarrie reasons. She's given the evidence and nothing else, so neither the truth nor
+// anybody's guess can sway her. She counts wording, and takes no notice of what it says.
+import ./evidence { Context, Evidence, Sighting }
+import ./floors { Floor, GapId }
+import ./gap { Restoration }
+
+// A surviving word, with those of its neighbors that also stand beside the gap in question.
+pub data Parallel { floor: Floor, word: Text, shared: Context }
+
+pub fn Parallel.words_shared(self) -> Int { @shared.before.size + @shared.after.size }
+
+pub fn Parallel.phrase(self) -> Text { (@shared.before + [@word] + @shared.after).join(" ") }
+
+// One shared word, such as THE, may be chance.
+pub fn Parallel.is_stock_phrase(self) -> Bool { @words_shared() >= 2 }
+
+fn common_start(a: [Text], b: [Text]) -> List<Text> {
+  var common = List<Text>()
+  for at, word in a {
+    if b.get(at) != word { break }
+    common.push(word)
+  }
+
+  common
+}
+
+fn compare(sighting: Sighting, beside_gap: Context) -> Parallel {
+  claim result.floor == sighting.floor and result.word == sighting.word
+
+  before = common_start(sighting.context.before.reversed(), beside_gap.before.reversed()).reversed()
+  after = common_start(sighting.context.after, beside_gap.after)
+  Parallel { floor: sighting.floor, word: sighting.word, shared: Context { before, after } }
+}
+
+fn all_parallels(evidence: Evidence, id: GapId) -> List<Parallel> {
+  claim every parallel in result { evidence.attests(parallel.floor, parallel.word) }
+
+  beside_gap = evidence.context_of(id)
+  evidence.sightings().map(sighting => compare(sighting, beside_gap))
+}
+
+// What other floors say in the same setting, whether or not it would fit this gap.
+pub fn stock_phrases(evidence: Evidence, id: GapId) -> List<Parallel> {
+  claim every parallel in result { evidence.attests(parallel.floor, parallel.word) }
+
+  all_parallels(evidence, id).filter(parallel => parallel.is_stock_phrase())
+}
+
+// All that can be said for one reading.
+pub data Case { reading: Restoration, parallels: List<Parallel> }
+
+pub fn Case.weight(self) -> Int { @parallels.sum(parallel => 1 + parallel.words_shared()) }
+
+// Every parallel is the reading's own word, surviving whole on the floor that's cited.
+pub spec fn is_founded(case: Case, evidence: Evidence) -> Bool {
+  every parallel in case.parallels {
+    parallel.word == case.reading.gap.head + case.reading.letters + case.reading.gap.tail
+      and evidence.attests(parallel.floor, parallel.word)
+  }
+}
+
+pub fn case_for(evidence: Evidence, id: GapId, reading: Restoration) -> Case {
+  claim result.reading == reading and is_founded(result, evidence)
+
+  word = reading.word()
+  Case { reading, parallels: all_parallels(evidence, id).filter(parallel => parallel.word == word) }
+}
+
+// The readings that she can think of and that fit, with the best supported first.
+pub fn cases(evidence: Evidence, id: GapId) -> List<Case> {
+  claim every case in result {
+    evidence.open_gap(id) == case.reading.gap and is_founded(case, evidence)
+  }
+
+  gap = evidence.open_gap(id) else return []
+  var found = List<Case>()
+  for reading in evidence.damage_at(id).question.readings() {
+    if gap.fit(reading.word) is some(fitted) { found.push(case_for(evidence, id, fitted)) }
+  }
+
+  found.sorted_by(case => -case.weight())
+}
+
+// The reading that she'd put her name to. She won't choose between equals.
+pub fn conviction(evidence: Evidence, id: GapId) -> Restoration? {
+  claim if result is some(reading) { evidence.open_gap(id) == reading.gap }
+
+  ranked = cases(evidence, id)
+  best = try ranked.first()
+  if ranked.size > 1 and ranked[1].weight() == best.weight() { none } else { best.reading }
+}
