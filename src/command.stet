@@ -7,6 +7,7 @@ pub type Command =
   | brush(Floor)
   | look(Floor)
   | study(GapId)
+  | ask(GapId)
   | restore(GapId, typed: Text)
   | erase(GapId)
   | quit
@@ -51,6 +52,7 @@ pub fn parse(line: Str) -> Command {
     ["brush", ..] => :brush(one_floor(words[1..]))
     ["look", ..] => :look(one_floor(words[1..]))
     ["study", ..] => :study(one_gap(words[1..]))
+    ["ask", ..] => :ask(one_gap(words[1..]))
     ["restore", ..] => restoration(words[1..])
     ["erase", ..] => :erase(one_gap(words[1..]))
     ["quit"] => :quit

@@ -31,6 +31,11 @@ pub fn Game.restore(edit self, id: GapId, letters: Str) -> Restoration {
   draft
 }
 
+// The other gaps in which somebody has restored this word.
+pub fn Game.also_guessed_at(self, word: Str, id: GapId) -> List<GapId> {
+  @dig.evidence.gap_ids().filter(other => other != id and @drafts.get(other)?.word() == word)
+}
+
 // Returns false if there was no draft.
 pub fn Game.erase(edit self, id: GapId) -> Bool {
   claim identical(@dig, old @dig) and not @drafts.has(id)

@@ -21,6 +21,7 @@ const commands = [
   ("brush 1", "spend a day on floor 1: its panel first, then its border"),
   ("look 1", "read floor 1 again"),
   ("study 1a", "see gap 1a stone by stone (or just type '1a')"),
+  ("ask 1a", "hear Dr. Quarrie on the gap's parallels"),
   ("restore 1a WORD", "propose a word, in pencil (or just '1a WORD')"),
   ("erase 1a", "rub out a pencilled word"),
   ("quit", "go home. Nothing is saved"),
@@ -36,6 +37,10 @@ pub fn welcome(seed: Int) -> Text {
   page.say(
     "A winter storm has bared the pavements of Halcyra, a seaside town that no history mentions."
       + " You have three summers, a soft brush and no qualifications."
+  )
+  page.say(
+    "You also have Dr. Hester Quarrie, who owns a ruler and a card index. She knows every phrase on"
+      + " every floor that's been cleared, and has never once stopped to think what they say."
   )
   page.say("This is town number {seed}. Start with 'brush 1', or type 'help'.")
   page.text()
@@ -65,7 +70,9 @@ fn Session.restore(edit self, edit page: Page, id: GapId, typed: Str) {
     return page.say(talk.refusal(gap, letters, objection))
   }
 
-  page.say("Dr. Quarrie kneels with her ruler. {talk.acceptance(draft)}")
+  talk.review(edit page, @game.dig.evidence, id, draft)
+  echoes = @game.also_guessed_at(draft.word(), id)
+  if not echoes.is_empty() { page.say(talk.no_help_from(echoes)) }
   page.say("{draft.text()} is pencilled in at {id.label()}.")
 }
 
@@ -81,6 +88,7 @@ fn Session.obey(edit self, edit page: Page, order: Command) {
     :brush(floor) => @brush(edit page, floor)
     :look(floor) => view.draw_floor(edit page, @game, floor)
     :study(id) => view.draw_gap(edit page, @game, id, @game.gap_at(id))
+    :ask(id) => talk.advice(edit page, @game.dig.evidence, id, @game.gap_at(id))
     :restore(id, typed) => @restore(edit page, id, typed)
     :erase(id) =>
       page.say(if @game.erase(id) { "Rubbed out." } else { "Nothing is pencilled there." })

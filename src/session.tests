@@ -47,3 +47,31 @@ test "only an uncovered gap can be studied" {
   expect play(["brush 1", each("study 2a", "study 1c", "2a pearls")])
     == "No such gap has been uncovered."
 }
+
+test "a proposal is met with rivals, and with what each would mean" {
+  reply = play(["brush 1", "1b slaves"])
+  expect reply.contains("Yours [SLAVES] No parallel on any floor so far. If so: Runaways founded")
+  expect reply.contains("Rival [PIRATES] No parallel on any floor so far. If so: Halcyra began")
+  expect reply.contains("Rival [PRIESTS]") and reply.contains("every bit as good")
+  expect play(["brush 1", "1b clouds"]).contains("can make no history out of it")
+}
+
+test "she cites a parallel only once it's uncovered" {
+  expect not play(["brush 1", "brush 2", "1b slaves"]).contains("floor 2")
+  reply = play(["brush 1", "brush 2", "brush 2", "1b slaves"])
+  expect reply.contains("Compare PIRATES (floor 2).")
+    and reply.contains("parallels favor [PIRATES]")
+}
+
+test "asked about a gap, she tests each stock phrase against it" {
+  expect play(["brush 1", "ask 1a"]).contains("No stock phrase matches yet.\" \"I shan't commit")
+  reply = play(["brush 1", "brush 2", "brush 2", "ask 1a"])
+  expect reply.contains("(floor 2): it would fit here") and reply.contains("I would print")
+  expect reply.contains("THANKS BE TO FORTUNE (floor 2): too wide for this gap")
+}
+
+test "the same guess in two gaps supports neither" {
+  reply = play(["brush 2", "brush 3", "2b law", "3b law"])
+  expect reply.contains("Yours [LAW] No parallel") and reply.contains("no use pointing at 2b")
+  expect play(["brush 2", "brush 3", "2b law", "ask 3b"]) == play(["brush 2", "brush 3", "ask 3b"])
+}

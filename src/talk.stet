@@ -1,6 +1,11 @@
 // What Dr. Quarrie says.
+import ./colleague { Case, Parallel }
+import ./evidence { Evidence }
+import ./floors { GapId }
 import ./gap { Gap, Objection, Restoration }
 import ./letters { Stroke, width }
+import ./page { Page }
+import ./questions { Question }
 
 pub fn stroke_report(stroke: Stroke) -> Text {
   end = if stroke.side == :left { "first" } else { "last" }
@@ -28,7 +33,7 @@ pub fn refusal(gap: Gap, proposed: Str, objection: Objection) -> Text {
   }
 }
 
-pub fn acceptance(draft: Restoration) -> Text {
+fn acceptance(draft: Restoration) -> Text {
   used = width(draft.letters)
   fit = if used > draft.gap.space {
     "A squeeze, but I've seen worse"
@@ -40,4 +45,91 @@ pub fn acceptance(draft: Restoration) -> Text {
 
   strokes = if draft.gap.strokes.is_empty() { "" } else { ", and it suits the stroke" }
   "\"{measurement(draft.gap, draft.letters)} {fit}{strokes}.\""
+}
+
+fn citation(parallel: Parallel) -> Text { "{parallel.phrase()} (floor {parallel.floor.number()})" }
+
+fn set_out(edit page: Page, whose: Str, case: Case, question: Question) {
+  support = if case.parallels.is_empty() {
+    "No parallel on any floor so far."
+  } else {
+    "Compare {case.parallels.map(parallel => citation(parallel)).join(", ")}."
+  }
+
+  consequence = if question.meaning_of(case.reading.word()) is some(meaning) {
+    "If so: {meaning}"
+  } else {
+    "She can make no history out of it, since the line wants {question.sought}."
+  }
+
+  lead = "  {whose.pad_end(7)}{case.reading.text().pad_end(10)} "
+  page.space()
+  page.item(lead, "{support}\n{consequence}")
+}
+
+fn judgment(mine: Case, rivals: [Case], is_known: Bool) -> Text {
+  best = rivals.first() else return "I've tried to find a rival that fits, and I can't. How dull."
+  rival = best.reading.text()
+  if not is_known {
+    return "It's certainly original. I should sooner print {rival}."
+  }
+
+  if best.weight() > mine.weight() {
+    "The parallels favor {rival}. You may have your reasons, but I have citations."
+  } else if best.weight() < mine.weight() {
+    "The parallels are on your side. I'd have said it myself, given a moment."
+  } else {
+    "On the wording, {rival} is every bit as good. You're guessing, or you've noticed something."
+  }
+}
+
+// Her answer to a restoration that she has had to accept.
+pub fn review(edit page: Page, evidence: Evidence, id: GapId, draft: Restoration) {
+  question = evidence.damage_at(id).question
+  mine = colleague.case_for(evidence, id, draft)
+  rivals = colleague.cases(evidence, id).filter(case => case.reading != draft)
+  page.say("Dr. Quarrie kneels with her ruler. {acceptance(draft)}")
+  set_out(edit page, "Yours", mine, question)
+  for rival in rivals { set_out(edit page, "Rival", rival, question) }
+  page.say("\"{judgment(mine, rivals, question.meaning_of(draft.word()) is not none)}\"")
+}
+
+// For a word that has been restored in other gaps too.
+pub fn no_help_from(guessed_at: [GapId]) -> Text {
+  labels = guessed_at.map(id => id.label()).join(" and ")
+  "\"And it's no use pointing at {labels}. What's in brackets is a guess, and a guess is not a"
+    + " parallel.\""
+}
+
+fn prospect(gap: Gap, word: Str) -> Str {
+  missing = gap.missing_from(word) else return "the surviving letters rule it out here"
+  _ = gap.restore(missing) catch objection {
+    return match objection {
+      :too_wide => "too wide for this gap"
+      :too_narrow => "too narrow for this gap"
+      :against(_) => "it has the width, but not the stroke"
+      :not_letters => panic("floors are laid in capitals")
+    }
+  }
+
+  "it would fit here"
+}
+
+// Her answer when she's asked about a gap, with no proposal to attack.
+pub fn advice(edit page: Page, evidence: Evidence, id: GapId, gap: Gap) {
+  question = evidence.damage_at(id).question
+  phrases = colleague.stock_phrases(evidence, id)
+  found = if phrases.is_empty() { "No stock phrase matches yet." } else { "I have these on file." }
+  page.say("Dr. Quarrie opens her card index. \"The line wants {question.sought}. {found}\"")
+  page.space()
+  for phrase in phrases {
+    page.item("  * ", "{citation(phrase)}: {prospect(gap, phrase.word)}")
+  }
+
+  if colleague.conviction(evidence, id) is some(reading) {
+    page.say("\"As things stand, I would print {reading.text()}.\"")
+    set_out(edit page, "Hers", colleague.case_for(evidence, id, reading), question)
+  } else if colleague.cases(evidence, id).first() is some(case) {
+    page.say("\"I shan't commit myself. One might try {case.reading.text()}, if one liked risk.\"")
+  }
 }
