@@ -1,9 +1,10 @@
 // The excavation, which is the only way for anything buried to become evidence.
+import random
 import ./buried
-import ./evidence { Damage, Evidence, Passage, Word }
-import ./floors { Floor, GapId, Part, Season }
-import ./gap { Gap }
-import ./letters { stroke_of }
+import ./evidence { Damage, Evidence, Passage, Remains, Word }
+import ./floors { Floor, GapId, Part, Season, seasons }
+import ./gap { Fragment, Gap }
+import ./letters { Side, stroke_of }
 import ./questions { Question }
 
 // One fewer than it takes to clear a season's three panels and three borders.
@@ -14,6 +15,7 @@ pub type Dig {
   pub readonly evidence: Evidence = Evidence {},
   pub readonly season: Season = 1,
   pub readonly days_left: Size = days_per_season,
+  pub readonly is_finished: Bool = false,
 }
 
 pub fn Dig.new(seed: Int) -> Dig { Dig { seed } }
@@ -73,4 +75,62 @@ pub fn Dig.brush(edit self, floor: Floor) -> Part {
   }
 
   part
+}
+
+// The first fragment of a word has a third of its letters, and joins either edge.
+fn first_fragment(seed: Int, id: GapId, missing: Str) -> Fragment {
+  var rng = random.stream(seed, id.floor.number() * 256 + Int(id.letter))
+  size = missing.size / 3
+  if rng.chance(0.5) {
+    Fragment { side: :left, letters: missing.first_bytes(size) }
+  } else {
+    Fragment { side: :right, letters: missing.last_bytes(size) }
+  }
+}
+
+// The letters that turned up for a gap. They join one edge, or with no `side` they fill the hole.
+pub data Find { id: GapId, letters: Text, side: Side? }
+
+fn sieve(seed: Int, id: GapId, damage: Damage, is_last: Bool) -> (Find, Remains)? {
+  claim if result is some((_, remains)) { remains.keeps_letters_of(damage.remains) }
+
+  :broken(gap) = damage.remains else return none
+  word = buried.true_word(seed, damage.question)
+  missing = gap.missing_from(word) else panic("surviving letters come from the true word")
+  if is_last or missing != word {
+    return (Find { id, letters: missing, side: none }, :mended(word))
+  }
+
+  fragment = first_fragment(seed, id, missing)
+  (Find { id, letters: fragment.letters, side: fragment.side }, :broken(gap.joined(fragment)))
+}
+
+// Ends the season by sieving the spoil from the floors that have been brushed. Each gap gets a
+// fragment in its first winter, and the rest in the next one, or in the last.
+pub fn Dig.winter(edit self) -> List<Find> {
+  require not @is_finished
+
+  // No find alters a surviving letter.
+  claim @evidence.passages == old @evidence.passages
+  claim every id, damage in old @evidence.damage {
+    @evidence.damage.get(id) is some(now) and now.remains.keeps_letters_of(damage.remains)
+  }
+
+  is_last = @season == seasons
+  var finds = List<Find>()
+  for id, edit damage in @evidence.damage {
+    (find, remains) = sieve(@seed, id, damage, is_last) else continue
+    damage.remains = remains
+    finds.push(find)
+  }
+
+  if is_last {
+    @is_finished = true
+    @days_left = 0
+  } else {
+    @season += 1
+    @days_left = days_per_season
+  }
+
+  finds.sorted_by(find => find.id.label())
 }

@@ -28,3 +28,40 @@ test "the word that was really there fits its gap" (seed: Int) {
     expect fresh_gap(seed, question).fit(buried.true_word(seed, question)) is not none
   }
 }
+
+test "a gap gets one fragment in its first winter, and the rest in its second" (seed: Int) {
+  var dig = Dig.new(seed)
+  _ = dig.brush(:court)
+  id = GapId { floor: :court, letter: 'a' }
+  word = buried.true_word(seed, :god)
+
+  first = dig.winter()[0]
+  gap = dig.evidence.open_gap(id) else panic("one fragment doesn't fill it")
+  expect first.letters.size == 2 and gap.head + gap.tail == first.letters
+  expect dig.season == 2 and dig.days_left == 5
+
+  second = dig.winter()[0]
+  expect second.side is none and gap.head + second.letters + gap.tail == word
+  expect dig.evidence.damage_at(id).remains == :mended(word)
+  expect dig.winter().is_empty() and dig.is_finished
+}
+
+test "the true word fits after any fragment, and the last winter mends everything" (seed: Int) {
+  var dig = Dig.new(seed)
+  while not dig.is_finished {
+    for floor in Floor.all {
+      if floor.season == dig.season { _ = dig.brush(floor) }
+    }
+
+    expect dig.winter().all(find => find.letters.size > 0)
+    for _, damage in dig.evidence.damage {
+      word = buried.true_word(seed, damage.question)
+      match damage.remains {
+        :broken(gap) => expect gap.fit(word) is not none and not dig.is_finished
+        :mended(text) => expect text == word
+      }
+    }
+  }
+
+  expect dig.evidence.damage.size == 18
+}

@@ -10,6 +10,17 @@ pub data Passage { floor: Floor, part: Part, lines: List<List<Word>> }
 // A word is mended when fragments have supplied all of its letters.
 pub type Remains = broken(Gap) | mended(Text)
 
+// Every letter that survived before is still there, at the same end of the word.
+pub spec fn Remains.keeps_letters_of(self, earlier: Remains) -> Bool {
+  match earlier {
+    :mended(_) => self == earlier
+    :broken(was) => match self {
+      :broken(gap) => gap.head.starts_with(was.head) and gap.tail.ends_with(was.tail)
+      :mended(word) => word.starts_with(was.head) and word.ends_with(was.tail)
+    }
+  }
+}
+
 pub data Damage { question: Question, remains: Remains }
 
 pub data Evidence { passages: List<Passage> = [], damage: Map<GapId, Damage> = Map() }
