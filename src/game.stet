@@ -1,17 +1,29 @@
 // The whole state of play. Guesses are kept beside the dig, and never in it.
-import ./dig { Dig }
+import ./colleague
+import ./dig { Dig, Find }
+import ./evidence { Evidence }
 import ./floors { Floor, GapId, Part }
 import ./gap { Gap, Restoration }
+import ./journal { Article, Journal }
 
-pub type Game { pub readonly dig: Dig, pub readonly drafts: Map<GapId, Restoration> = Map() }
+pub type Game {
+  pub readonly dig: Dig,
+  pub readonly drafts: Map<GapId, Restoration> = Map(),
+  pub readonly journal: Journal = Journal(),
+}
   // Each pencilled restoration has passed the test of its own gap, as that gap is now.
   claim every id, draft in @drafts { @dig.evidence.open_gap(id) == draft.gap }
+  // What's in print stays as it was printed.
+  claim every method {
+    @journal.articles.size >= (old @journal.articles).size
+      and @journal.articles[..(old @journal.articles).size] == old @journal.articles
+  }
 
 pub fn Game.new(seed: Int) -> Game { Game { dig: Dig(seed) } }
 
 pub fn Game.brush(edit self, floor: Floor) -> Part { @dig.brush(floor) }
 
-pub type NotOpen = not_uncovered | mended
+pub type NotOpen = not_uncovered | mended | in_print
 
 pub fn Game.gap_at(self, id: GapId) -> Gap {
   claim if succeeds { @dig.evidence.open_gap(id) == result }
@@ -26,14 +38,21 @@ pub fn Game.restore(edit self, id: GapId, letters: Str) -> Restoration {
   claim if fails { identical(self, old self) }
   claim if succeeds { result.letters == letters and @drafts.get(id) == result }
 
-  draft = @gap_at(id).restore(letters)
+  gap = @gap_at(id)
+  if @journal.article(:player, id) is not none { fail NotOpen.in_print }
+  draft = gap.restore(letters)
   @drafts[id] = draft
   draft
 }
 
-// The other gaps in which somebody has restored this word.
+// The other open gaps in which somebody has restored this word.
 pub fn Game.also_guessed_at(self, word: Str, id: GapId) -> List<GapId> {
-  @dig.evidence.gap_ids().filter(other => other != id and @drafts.get(other)?.word() == word)
+  @dig.evidence.gap_ids().filter(other => {
+    is_printed =
+      @journal.articles.any(article => article.id == other and article.reading.word() == word)
+    is_open = @dig.evidence.open_gap(other) is not none
+    other != id and is_open and (is_printed or @drafts.get(other)?.word() == word)
+  })
 }
 
 // Returns false if there was no draft.
@@ -41,4 +60,49 @@ pub fn Game.erase(edit self, id: GapId) -> Bool {
   claim identical(@dig, old @dig) and not @drafts.has(id)
 
   @drafts.swap_remove(id) is not none
+}
+
+// Puts a draft into print. Returns none if there's no draft for that gap.
+pub fn Game.publish(edit self, id: GapId) -> Article? {
+  claim identical(@dig, old @dig)
+  claim result?.reading == (old @drafts).get(id)
+  claim @journal.articles
+    == old @journal.articles + if result is some(article) { [article] } else { [] }
+
+  article = Article { author: :player, id, reading: try @drafts.swap_remove(id) }
+  @journal.print(article)
+  article
+}
+
+// She prints whatever she's convinced of and hasn't printed yet.
+fn colleague_articles(evidence: Evidence, printed: Journal) -> List<Article> {
+  evidence.gap_ids().filter_map(id => {
+    if printed.article(:colleague, id) is not none { return none }
+    Article { author: :colleague, id, reading: try colleague.conviction(evidence, id) }
+  })
+}
+
+// Keeps the drafts that agree with the new letters, with their brackets drawn in to match.
+fn refitted(drafts: Map<GapId, Restoration>, evidence: Evidence) -> Map<GapId, Restoration> {
+  claim every id, draft in result { evidence.open_gap(id) == draft.gap }
+
+  var kept = Map<GapId, Restoration>()
+  for id, draft in drafts {
+    gap = evidence.open_gap(id) else continue
+    kept[id] = gap.fit(draft.word()) else continue
+  }
+
+  kept
+}
+
+// `hers` are the articles that she sent off before the sieving.
+pub data Winter { hers: List<Article>, finds: List<Find> }
+
+pub fn Game.winter(edit self) -> Winter {
+  hers = colleague_articles(@dig.evidence, @journal)
+  for article in hers { @journal.print(article) }
+
+  finds = @dig.winter()
+  @drafts = refitted(@drafts, @dig.evidence)
+  Winter { hers, finds }
 }

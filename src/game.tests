@@ -1,4 +1,5 @@
 import ./gap
+import ./journal { Verdict }
 
 const god = GapId { floor: :court, letter: 'a' }
 
@@ -15,4 +16,53 @@ test "a draft can be replaced or erased, and outlasts a refused one" {
   expect game.restore(god, "HERA") fails gap.Objection.too_narrow
   expect game.drafts.get(god)?.text() == "[HECATE]"
   expect game.erase(god) and not game.erase(god)
+}
+
+// In town 7 the god is HECATE, and the first fragment has the word's first two letters.
+fn with_draft(word: Str) -> Game {
+  var game = Game(7)
+  _ = game.brush(:court)
+  _ = game.restore(god, word)
+  game
+}
+
+test "a published reading stands or falls as the fragments come" {
+  (word, first, second, credit) = each(
+    ("HECATE", Verdict.standing, Verdict.confirmed, 6),
+    ("HERMES", Verdict.standing, Verdict.embarrassed, -6),
+    ("NEREUS", Verdict.embarrassed, Verdict.embarrassed, -6),
+  )
+  var game = with_draft(word)
+  article = game.publish(god) else panic("there's a draft")
+  _ = game.winter()
+  expect article.verdict(game.dig.evidence) == first
+  _ = game.winter()
+  expect article.verdict(game.dig.evidence) == second
+  expect game.journal.reputation(:player, game.dig.evidence) == credit
+}
+
+test "what's published can't be revised, erased or published again" {
+  var game = with_draft("HERMES")
+  _ = game.publish(god)
+  expect game.restore(god, "HECATE") fails NotOpen.in_print
+  expect not game.erase(god) and game.publish(god) is none
+  expect game.journal.articles.map(article => article.reading.text()) == ["[HERMES]"]
+}
+
+test "a fragment draws in a draft's brackets, or rubs it out" {
+  var agreeing = with_draft("HERMES"), contradicted = with_draft("NEREUS")
+  _ = agreeing.winter()
+  _ = contradicted.winter()
+  expect agreeing.drafts.get(god)?.text() == "HE[RMES]" and contradicted.drafts.is_empty()
+  expect agreeing.publish(god)?.stake() == 4
+}
+
+test "she prints once on a gap, before the fragments come, and only when convinced" {
+  var game = with_draft("HERMES")
+  _ = game.brush(:merchant)
+
+  // 1a and 2b have parallels, and 2a's stroke allows one reading. Nothing settles 1b.
+  expect game.winter().hers.map(article => (article.id.label(), article.reading.text()))
+    == [("1a", "[HECATE]"), ("2a", "[SILVER]"), ("2b", "[LOT]")]
+  expect game.winter().hers.all(article => article.id != god)
 }

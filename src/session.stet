@@ -79,6 +79,7 @@ fn Session.restore(edit self, edit page: Page, id: GapId, typed: Str) {
 table explain(reason: NotOpen) -> Str {
   :not_uncovered => "No such gap has been uncovered."
   :mended        => "Fragments have filled that gap, so there's nothing left to guess."
+  :in_print      => "Your reading of that gap is in print, and you'll have to live with it."
 }
 
 fn Session.obey(edit self, edit page: Page, order: Command) {

@@ -1,0 +1,68 @@
+// Readings in print, and what the fragments make of them.
+import ./evidence { Evidence, Remains }
+import ./floors { GapId }
+import ./gap { Restoration }
+
+pub table Author | title: Str {
+  player         | "You"
+  colleague      | "Dr. Quarrie"
+}
+
+// `reading` keeps its gap as it was on the day, so its brackets never move.
+pub data Article { author: Author, id: GapId, reading: Restoration }
+
+pub type Verdict = standing | confirmed | embarrassed
+
+pub fn verdict(word: Str, remains: Remains) -> Verdict {
+  claim (result == :confirmed) == (remains is :mended(found) and found == word)
+  claim if remains is :mended(found) { (result == :embarrassed) == (found != word) }
+
+  // Until the word is whole, a reading stands for as long as it agrees with both of its ends.
+  claim if remains is :broken(gap) {
+    (result == :standing)
+      == (word.starts_with(gap.head)
+        and word.ends_with(gap.tail)
+        and word.size > gap.head.size + gap.tail.size)
+  }
+
+  match remains {
+    :mended(found) => if found == word { :confirmed } else { :embarrassed }
+    :broken(gap) => if gap.missing_from(word) is none { :embarrassed } else { :standing }
+  }
+}
+
+pub fn Article.verdict(self, evidence: Evidence) -> Verdict {
+  verdict(@reading.word(), evidence.damage_at(@id).remains)
+}
+
+// An author stakes a point on each letter in brackets, so it pays to print before the fragments
+// come, if one is right.
+pub fn Article.stake(self) -> Int { @reading.letters.size }
+
+pub fn Article.credit(self, evidence: Evidence) -> Int {
+  match @verdict(evidence) {
+    :standing => 0
+    :confirmed => @stake()
+    :embarrassed => -@stake()
+  }
+}
+
+pub type Journal { pub readonly articles: List<Article> = [] }
+
+pub fn Journal.new() -> Journal { Journal {} }
+
+pub fn Journal.article(self, author: Author, id: GapId) -> Article? {
+  @articles.first_where(article => article.author == author and article.id == id)
+}
+
+// An author gets one article on each gap, and can't take it back.
+pub fn Journal.print(edit self, article: Article) {
+  require @article(article.author, article.id) is none
+  claim @articles == old @articles + [article]
+
+  @articles.push(article)
+}
+
+pub fn Journal.reputation(self, author: Author, evidence: Evidence) -> Int {
+  @articles.filter(article => article.author == author).sum(article => article.credit(evidence))
+}
