@@ -10,6 +10,10 @@ pub type Command =
   | ask(GapId)
   | restore(GapId, typed: Text)
   | erase(GapId)
+  | publish(GapId)
+  | publish_all
+  | journal
+  | winter
   | quit
 
 pub table Mistake | advice: Str {
@@ -55,6 +59,10 @@ pub fn parse(line: Str) -> Command {
     ["ask", ..] => :ask(one_gap(words[1..]))
     ["restore", ..] => restoration(words[1..])
     ["erase", ..] => :erase(one_gap(words[1..]))
+    ["publish", "all"] => :publish_all
+    ["publish", ..] => :publish(one_gap(words[1..]))
+    ["journal"] => :journal
+    ["winter"] => :winter
     ["quit"] => :quit
     [label] if parse_gap(label) is some(id) => :study(id)
     [label, ..] if parse_gap(label) is not none => restoration(words)

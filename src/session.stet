@@ -4,6 +4,7 @@ import ./floors { Floor, GapId }
 import ./game { Game, NotOpen }
 import ./gap { Objection }
 import ./page { Page }
+import ./report
 import ./talk
 import ./view
 
@@ -24,10 +25,17 @@ const commands = [
   ("ask 1a", "hear Dr. Quarrie on the gap's parallels"),
   ("restore 1a WORD", "propose a word, in pencil (or just '1a WORD')"),
   ("erase 1a", "rub out a pencilled word"),
+  ("publish 1a", "put a pencilled word in print, for good (or 'publish all')"),
+  ("journal", "see what's in print, and whose reputation is higher"),
+  ("winter", "end the season, and sieve the spoil for fragments"),
   ("quit", "go home. Nothing is saved"),
 ]
 
-pub type Session { game: Game, pub readonly is_over: Bool = false }
+pub type Session {
+  game: Game,
+  is_warned: Bool = false,  // about drafts that winter would overtake
+  pub readonly is_over: Bool = false,
+}
 
 pub fn Session.new(seed: Int) -> Session { Session { game: Game(seed) } }
 
@@ -48,6 +56,15 @@ pub fn welcome(seed: Int) -> Text {
 
 fn help(edit page: Page) {
   for (example, purpose) in commands { page.item("  {example.pad_end(18)}", purpose) }
+  page.say(
+    "Each letter that you publish in brackets wins a point if fragments confirm the word, and loses"
+      + " one if they contradict it. Every winter fills in more of each gap, which leaves less to"
+      + " win. Only brushing takes time."
+  )
+  page.say(
+    "Dr. Quarrie publishes too. She's sound on stock phrases, but she only counts words. To beat"
+      + " her, read what the floors are saying."
+  )
 }
 
 fn Session.brush(edit self, edit page: Page, floor: Floor) {
@@ -55,7 +72,8 @@ fn Session.brush(edit self, edit page: Page, floor: Floor) {
     return page.say(match reason {
       :not_opened => "That trench won't be opened until season {floor.season}."
       :already_clear => "That floor is as clean as it will ever be."
-      :no_days_left => "There are no days of digging left this season."
+      :no_days_left =>
+        "There are no days of digging left this season. Type 'winter' when you're ready."
     })
   }
 
@@ -73,7 +91,37 @@ fn Session.restore(edit self, edit page: Page, id: GapId, typed: Str) {
   talk.review(edit page, @game.dig.evidence, id, draft)
   echoes = @game.also_guessed_at(draft.word(), id)
   if not echoes.is_empty() { page.say(talk.no_help_from(echoes)) }
-  page.say("{draft.text()} is pencilled in at {id.label()}.")
+  page.say("{draft.text()} is pencilled in. 'publish {id.label()}' would put it in print.")
+}
+
+fn Session.publish(edit self, edit page: Page, ids: [GapId]) {
+  var printed = 0
+  for id in ids {
+    article = @game.publish(id) else continue
+    stake = article.stake().with_noun("point", "points")
+    page.row(
+      "{article.reading.text()} goes to the printer for {id.label()}, with {stake} at stake."
+    )
+    printed += 1
+  }
+
+  if printed == 0 {
+    page.say("There's nothing in pencil to publish. Restore a gap first.")
+  }
+}
+
+fn Session.winter(edit self, edit page: Page) {
+  if not @game.drafts.is_empty() and not @is_warned {
+    @is_warned = true
+    labels = @game.drafts.keys().map(id => id.label()).sorted().join(" ")
+    return page.say("Still in pencil: {labels}. Type 'publish all', or 'winter' again to go on.")
+  }
+
+  @is_warned = false
+  before = @game
+  news = @game.winter()
+  report.winter(edit page, before, @game, news)
+  if @game.dig.is_finished { @is_over = true } else { view.site_plan(edit page, @game) }
 }
 
 table explain(reason: NotOpen) -> Str {
@@ -85,7 +133,7 @@ table explain(reason: NotOpen) -> Str {
 fn Session.obey(edit self, edit page: Page, order: Command) {
   match order {
     :help => help(edit page)
-    :map => view.site_plan(edit page, @game.dig)
+    :map => view.site_plan(edit page, @game)
     :brush(floor) => @brush(edit page, floor)
     :look(floor) => view.draw_floor(edit page, @game, floor)
     :study(id) => view.draw_gap(edit page, @game, id, @game.gap_at(id))
@@ -93,6 +141,10 @@ fn Session.obey(edit self, edit page: Page, order: Command) {
     :restore(id, typed) => @restore(edit page, id, typed)
     :erase(id) =>
       page.say(if @game.erase(id) { "Rubbed out." } else { "Nothing is pencilled there." })
+    :publish(id) => @publish(edit page, [id])
+    :publish_all => @publish(edit page, @game.dig.evidence.gap_ids())
+    :journal => report.contents(edit page, @game)
+    :winter => @winter(edit page)
     :quit => {
       page.say("You pull the tarpaulins over the dolphins, and go home.")
       @is_over = true
@@ -102,6 +154,7 @@ fn Session.obey(edit self, edit page: Page, order: Command) {
 
 pub fn Session.respond(edit self, line: Str) -> Text {
   order = command.parse(line) catch mistake { return mistake.advice }
+  if order != :winter { @is_warned = false }
   var page = Page()
   @obey(edit page, order) catch reason { return explain(reason) }
   page.text()

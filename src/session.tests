@@ -75,3 +75,41 @@ test "the same guess in two gaps supports neither" {
   expect reply.contains("Yours [LAW] No parallel") and reply.contains("no use pointing at 2b")
   expect play(["brush 2", "brush 3", "2b law", "ask 3b"]) == play(["brush 2", "brush 3", "ask 3b"])
 }
+
+// In town 1, gap 1a held HECATE, and its first fragment is TE.
+test "winter tells each author how the fragments treat them" {
+  summer = ["brush 1", "brush 2", "1a hermes", "publish 1a", "winter"]
+  reply = play(summer)
+  expect reply.contains("publishes [HECATE] for 1a")
+  expect reply.contains(
+    "joins the edge: [...]TE You: [HERMES] is an embarrassment, -6. Dr. Quarrie: [HECATE] stands"
+  )
+  expect play(summer + ["look 1"]).contains("THANKS BE TO [..1a..]TE")
+  expect play(summer + ["winter"])
+    .contains("the word is HECATE. Dr. Quarrie: [HECATE] is confirmed")
+  expect play(summer + ["journal"]).contains("Reputations: you -6, Dr. Quarrie 0.")
+}
+
+test "a standing reading is shown around the letters that have turned up" {
+  expect play(["brush 1", "1a hecate", "publish all", "winter", "look 1"]).contains("TO [HECA]TE")
+  expect play(["brush 1", "winter", each("1a hecate", "1a heca"), "publish 1a"])
+    == "[HECA]TE goes to the printer for 1a, with 4 points at stake."
+}
+
+test "a gap that's in print or mended takes no new word" {
+  expect play(["brush 1", "1a hermes", "publish 1a", "1a hecate"]).contains("live with it")
+  expect play(["brush 1", "winter", "winter", "1a hermes"]).contains("nothing left to guess")
+  expect play(["brush 1", each("publish 1a", "publish all")]).contains("nothing in pencil")
+}
+
+test "winter asks twice if there's something still in pencil" {
+  pencilled = ["brush 1", "1a hermes", "winter"]
+  expect play(pencilled).starts_with("Still in pencil: 1a.")
+  expect play(pencilled + ["map", "winter"]).starts_with("Still in pencil: 1a.")
+  expect play(pencilled + ["winter"]).contains("Your pencilled [HERMES] is rubbed out")
+}
+
+test "a published guess is no more a parallel than a pencilled one" {
+  reply = play(["brush 2", "brush 3", "2b law", "publish 2b", "3b law"])
+  expect reply.contains("Yours [LAW] No parallel") and reply.contains("no use pointing at 2b")
+}

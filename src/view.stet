@@ -6,6 +6,7 @@ import ./floors { Floor, GapId, picture, seasons }
 import ./game { Game }
 import ./gap { Gap }
 import ./page { Page }
+import ./report
 import ./talk
 
 const frame_columns = 60
@@ -20,12 +21,29 @@ fn progress(dig: Dig, floor: Floor) -> Text {
   if dig.evidence.has(floor, :panel) { "border still buried" } else { "buried" }
 }
 
-pub fn site_plan(edit page: Page, dig: Dig) {
-  page.say(calendar(dig))
+// The floor's gaps that the player could still publish.
+fn unfinished(game: Game, floor: Floor) -> Text {
+  ids = game.dig.evidence.gaps_on(floor).filter(id => {
+    game.dig.evidence.open_gap(id) is not none and game.journal.article(:player, id) is none
+  })
+
+  if ids.is_empty() { "" } else { "unpublished: {ids.map(id => id.label()).join(" ")}" }
+}
+
+pub fn site_plan(edit page: Page, game: Game) {
+  page.say(calendar(game.dig))
   page.space()
   for floor in Floor.all {
-    page.row("  {floor.number()}  {floor.title.pad_end(26)}{progress(dig, floor)}")
+    state = progress(game.dig, floor).pad_end(22)
+    page.row("  {floor.number()}  {floor.title.pad_end(26)}{state}{unfinished(game, floor)}")
   }
+}
+
+// The player's letters for the gap, in pencil or in print, unless a fragment has contradicted them.
+fn my_letters(game: Game, id: GapId, gap: Gap) -> Text? {
+  if game.drafts.get(id) is some(draft) { return draft.letters }
+  word = (try game.journal.article(:player, id)).reading.word()
+  copy try gap.missing_from(word)
 }
 
 fn word_text(game: Game, word: Word) -> Text {
@@ -33,7 +51,7 @@ fn word_text(game: Game, word: Word) -> Text {
     :intact(text) => text
     :damaged(id) => match game.dig.evidence.damage_at(id).remains {
       :mended(text) => text
-      :broken(gap) => game.drafts.get(id)?.text() else gap.bracketed("..{id.label()}..")
+      :broken(gap) => gap.bracketed(my_letters(game, id, gap) else "..{id.label()}..")
     }
   }
 }
@@ -59,9 +77,17 @@ fn draw_passage(edit page: Page, game: Game, passage: Passage) {
 }
 
 fn gap_status(game: Game, id: GapId) -> Text {
-  gap = game.dig.evidence.open_gap(id) else return "mended with fragments"
-  if game.drafts.get(id) is some(draft) { return "{draft.text()} is in pencil" }
-  "{gap.space} stones wide"
+  evidence = game.dig.evidence
+  var notes = List<Text>()
+  notes.push(
+    if evidence.open_gap(id) is some(gap) { "{gap.space} stones wide." } else { "Mended." }
+  )
+  if game.drafts.get(id) is some(draft) { notes.push("In pencil: {draft.text()}") }
+  for article in game.journal.articles {
+    if article.id == id { notes.push(report.outcome(article, evidence)) }
+  }
+
+  notes.join("\n")
 }
 
 pub fn draw_floor(edit page: Page, game: Game, floor: Floor) {

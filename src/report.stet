@@ -1,0 +1,75 @@
+// Tells how the published readings have fared.
+import ./dig { Find }
+import ./evidence { Evidence }
+import ./game { Game, Winter }
+import ./journal { Article, Author }
+import ./page { Page }
+
+pub fn outcome(article: Article, evidence: Evidence) -> Text {
+  fate = match article.verdict(evidence) {
+    :standing => "stands so far, with {article.stake()} at stake"
+    :confirmed => "is confirmed, +{article.stake()}"
+    :embarrassed => "is an embarrassment, -{article.stake()}"
+  }
+
+  "{article.author.title}: {article.reading.text()} {fate}."
+}
+
+pub fn standings(edit page: Page, game: Game) {
+  mine = game.journal.reputation(:player, game.dig.evidence)
+  hers = game.journal.reputation(:colleague, game.dig.evidence)
+  page.say("Reputations: you {mine}, Dr. Quarrie {hers}.")
+}
+
+pub fn contents(edit page: Page, game: Game) {
+  page.say("Proceedings of the Halcyra Antiquarian Society")
+  page.space()
+  if game.journal.articles.is_empty() { page.row("  Nothing has been published yet.") }
+  for article in game.journal.articles.sorted_by(article => article.id.label()) {
+    page.item("  {article.id.label()}  ", outcome(article, game.dig.evidence))
+  }
+
+  standings(edit page, game)
+}
+
+fn describe(find: Find, evidence: Evidence) -> Text {
+  match evidence.damage_at(find.id).remains {
+    :mended(word) => "The last pieces turn up, and the word is {word}."
+    :broken(gap) => "A fragment with {find.letters} on it joins the edge: {gap.bracketed("...")}"
+  }
+}
+
+// `before` is the game as it was when the season ended.
+pub fn winter(edit page: Page, before: Game, game: Game, news: Winter) {
+  if not news.hers.is_empty() {
+    readings = news.hers.map(article => "{article.reading.text()} for {article.id.label()}")
+    page.say("Dr. Quarrie catches the last post, and publishes {readings.join(", ")}.")
+  }
+
+  page.say(
+    if news.finds.is_empty() {
+      "Winter. With no gaps to fill, you spend it washing potsherds."
+    } else {
+      "Winter. The spoil heap is dug over and sieved, and loose fragments come out of it."
+    }
+  )
+
+  for find in news.finds {
+    page.space()
+    page.item("  {find.id.label()}  ", describe(find, game.dig.evidence))
+    for author in Author.all {
+      article = game.journal.article(author, find.id) else continue
+
+      // An embarrassment is news only once.
+      if article.verdict(before.dig.evidence) == :standing {
+        page.item("      ", outcome(article, game.dig.evidence))
+      }
+    }
+
+    if before.drafts.get(find.id) is some(draft) and not game.drafts.has(find.id) {
+      page.item("      ", "Your pencilled {draft.text()} is rubbed out, unpublished.")
+    }
+  }
+
+  standings(edit page, game)
+}
