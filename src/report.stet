@@ -70,6 +70,4 @@ pub fn winter(edit page: Page, before: Game, game: Game, news: Winter) {
       page.item("      ", "Your pencilled {draft.text()} is rubbed out, unpublished.")
     }
   }
-
-  standings(edit page, game)
 }

@@ -1,5 +1,6 @@
 // One sitting of the game: a line comes in, and a reply goes out.
 import ./command { Command }
+import ./ending
 import ./floors { Floor, GapId }
 import ./game { Game, NotOpen }
 import ./gap { Objection }
@@ -25,7 +26,7 @@ const commands = [
   ("ask 1a", "hear Dr. Quarrie on the gap's parallels"),
   ("restore 1a WORD", "propose a word, in pencil (or just '1a WORD')"),
   ("erase 1a", "rub out a pencilled word"),
-  ("publish 1a", "put a pencilled word in print, for good (or 'publish all')"),
+  ("publish 1a", "print a pencilled word, for good (or 'publish all')"),
   ("journal", "see what's in print, and whose reputation is higher"),
   ("winter", "end the season, and sieve the spoil for fragments"),
   ("quit", "go home. Nothing is saved"),
@@ -121,7 +122,13 @@ fn Session.winter(edit self, edit page: Page) {
   before = @game
   news = @game.winter()
   report.winter(edit page, before, @game, news)
-  if @game.dig.is_finished { @is_over = true } else { view.site_plan(edit page, @game) }
+  if @game.dig.is_finished {
+    ending.history(edit page, @game)
+    @is_over = true
+  } else {
+    report.standings(edit page, @game)
+    view.site_plan(edit page, @game)
+  }
 }
 
 table explain(reason: NotOpen) -> Str {

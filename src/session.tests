@@ -113,3 +113,16 @@ test "a published guess is no more a parallel than a pencilled one" {
   reply = play(["brush 2", "brush 3", "2b law", "publish 2b", "3b law"])
   expect reply.contains("Yours [LAW] No parallel") and reply.contains("no use pointing at 2b")
 }
+
+test "the last winter tells the town's history, and what was wrongly printed" {
+  years = ["winter", "winter", "winter"]
+  wrong = play(["brush 1", "brush 2", "1a hermes", "1b clouds", "publish all"] + years)
+  expect wrong.contains("HECATE The town kept the witch goddess's rites")
+  expect wrong.contains("[HERMES] for 1a, so the guidebooks still say, \"The town's patron")
+  expect wrong.contains("you printed [CLOUDS] for 1b, which is still quoted")
+  expect wrong.contains("The soil keeps 11 chapters") and wrong.contains("holding the ruler")
+
+  right = play(["brush 1", "1a hecate", "publish all"] + years)
+  expect not right.contains("Erratum") and right.contains("TO MY [FRIEND]")
+  expect play(years).contains("never once wrong in print")
+}
