@@ -1,7 +1,6 @@
 // What lies under the soil. This file spoils the game, and only the dig may read it.
 import random
 import ./floors { Floor, Part }
-import ./letters { Side }
 import ./questions { Choice, Question, readings_per_question }
 
 // The seed decides what really happened in the town.
@@ -134,12 +133,6 @@ table clue(question: Question, choice: Choice) -> Str {
   :ending   | 1 => "EACH MORNING WE DIG OUT OUR DOORS"
   :ending   | 2 => "TWO HUNDRED SAILS AND NONE OF THEM OURS"
   _         | _ => panic("a template asks for a clue that nobody wrote")
-}
-
-// The edge of a question's hole at which a stroke survives.
-pub table stroke_side(question: Question) -> Side {
-  :god or :trade or :calamity or :maker or :islands or :rite or :farewell or :ending => :left
-  :founders or :custom or :ruler or :lamp or :longing or :office or :heirs           => :right
 }
 
 pub type Laid = word(Text) | hole(Question)

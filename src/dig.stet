@@ -22,11 +22,16 @@ pub fn Dig.new(seed: Int) -> Dig { Dig { seed } }
 
 pub type CannotBrush = not_opened | already_clear | no_days_left
 
+// A stroke survives only at an edge where it leaves a rival reading standing. Otherwise it would
+// settle most gaps by itself, and there'd be no need to read the other floors.
 fn fresh_gap(seed: Int, question: Question) -> Gap {
   word = buried.true_word(seed, question)
-  side = buried.stroke_side(question)
-  letter = if side == :left { word[0] } else { word[word.size - 1] }
-  Gap { space: question.space(), strokes: [stroke_of(letter, side)] }
+  for stroke in [stroke_of(word[0], :left), stroke_of(word[word.size - 1], :right)] {
+    gap = Gap { space: question.space(), strokes: [stroke] }
+    if question.readings().count(reading => gap.fit(reading.word) is not none) > 1 { return gap }
+  }
+
+  Gap { space: question.space() }
 }
 
 // Returns the passage as it's first seen, and the damage in it.

@@ -65,3 +65,10 @@ test "the true word fits after any fragment, and the last winter mends everythin
 
   expect dig.evidence.damage.size == 18
 }
+
+test "a fresh gap always has a rival reading" (seed: Int) {
+  for question in Question.all {
+    gap = fresh_gap(seed, question)
+    expect question.readings().count(reading => gap.fit(reading.word) is not none) >= 2
+  }
+}

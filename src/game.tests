@@ -61,8 +61,8 @@ test "she prints once on a gap, before the fragments come, and only when convinc
   var game = with_draft("HERMES")
   _ = game.brush(:merchant)
 
-  // 1a and 2b have parallels, and 2a's stroke allows one reading. Nothing settles 1b.
+  // 1a and 2b have parallels. Nothing that she can count settles 1b or 2a.
   expect game.winter().hers.map(article => (article.id.label(), article.reading.text()))
-    == [("1a", "[HECATE]"), ("2a", "[SILVER]"), ("2b", "[LOT]")]
+    == [("1a", "[HECATE]"), ("2b", "[LOT]")]
   expect game.winter().hers.all(article => article.id != god)
 }
