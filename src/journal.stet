@@ -66,3 +66,10 @@ pub fn Journal.print(edit self, article: Article) {
 pub fn Journal.reputation(self, author: Author, evidence: Evidence) -> Int {
   @articles.filter(article => article.author == author).sum(article => article.credit(evidence))
 }
+
+// The points that ride on readings which the fragments haven't yet decided.
+pub fn Journal.at_stake(self, author: Author, evidence: Evidence) -> Int {
+  @articles
+    .filter(article => article.author == author and article.verdict(evidence) == :standing)
+    .sum(article => article.stake())
+}

@@ -15,10 +15,14 @@ pub fn outcome(article: Article, evidence: Evidence) -> Text {
   "{article.author.title}: {article.reading.text()} {fate}."
 }
 
+fn standing(game: Game, author: Author) -> Text {
+  earned = game.journal.reputation(author, game.dig.evidence)
+  pending = game.journal.at_stake(author, game.dig.evidence)
+  if pending == 0 { "{earned}" } else { "{earned} ({pending} at stake)" }
+}
+
 pub fn standings(edit page: Page, game: Game) {
-  mine = game.journal.reputation(:player, game.dig.evidence)
-  hers = game.journal.reputation(:colleague, game.dig.evidence)
-  page.say("Reputations: you {mine}, Dr. Quarrie {hers}.")
+  page.say("Reputations: you {standing(game, :player)}, Dr. Quarrie {standing(game, :colleague)}.")
 }
 
 pub fn contents(edit page: Page, game: Game) {

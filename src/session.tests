@@ -87,7 +87,7 @@ test "winter tells each author how the fragments treat them" {
   expect play(summer + ["look 1"]).contains("THANKS BE TO [..1a..]TE")
   expect play(summer + ["winter"])
     .contains("the word is HECATE. Dr. Quarrie: [HECATE] is confirmed")
-  expect play(summer + ["journal"]).contains("Reputations: you -6, Dr. Quarrie 0.")
+  expect play(summer + ["journal"]).contains("Reputations: you -6, Dr. Quarrie 0 (9 at stake).")
 }
 
 test "a standing reading is shown around the letters that have turned up" {
