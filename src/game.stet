@@ -70,7 +70,7 @@ pub fn Game.publish(edit self, id: GapId) -> Article? {
     == old @journal.articles + if result is some(article) { [article] } else { [] }
 
   article = Article { author: :player, id, reading: try @drafts.swap_remove(id) }
-  @journal.print(article)
+  @journal.print(article)  // allow(slow-guard): the journal has at most two articles for each gap.
   article
 }
 
@@ -100,6 +100,8 @@ pub data Winter { hers: List<Article>, finds: List<Find> }
 
 pub fn Game.winter(edit self) -> Winter {
   hers = colleague_articles(@dig.evidence, @journal)
+
+  // allow(slow-guard): the journal has at most two articles for each gap.
   for article in hers { @journal.print(article) }
 
   finds = @dig.winter()

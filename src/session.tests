@@ -1,3 +1,7 @@
+import ./buried
+import ./journal { Article }
+import ./questions { Choice, Question }
+
 // Plays the lines in town 1, and returns the last reply as one line, so that it doesn't matter
 // where a sentence was wrapped.
 fn play(lines: [Str]) -> Text {
@@ -125,4 +129,98 @@ test "the last winter tells the town's history, and what was wrongly printed" {
   right = play(["brush 1", "1a hecate", "publish all"] + years)
   expect not right.contains("Erratum") and right.contains("TO MY [FRIEND]")
   expect play(years).contains("never once wrong in print")
+}
+
+// The rest of these tests play whole games of generated moves, and check the rules in NOTES.md.
+
+type Spot = Int where 0 <= it < 18
+type Move = brush(Spot) | guess(Spot, Choice) | guess_and_publish(Spot, Choice) | winter
+
+// Returns one of the gaps that have been uncovered, so that few moves are wasted.
+fn Session.pick(self, spot: Spot) -> GapId? {
+  ids = @game.dig.evidence.gap_ids()
+  if ids.is_empty() { none } else { ids[spot % ids.size] }
+}
+
+fn Session.guess(self, spot: Spot, choice: Choice, then: Str) -> List<Text> {
+  id = @pick(spot) else return []
+  word = @game.dig.evidence.damage_at(id).question.reading(choice).word
+  ["{id.label()} {word}", "{then} {id.label()}", "look {id.floor.number()}", "journal"]
+}
+
+fn Session.lines_for(self, move: Move) -> List<Text> {
+  match move {
+    :brush(spot) => ["brush {1 + spot % (3 * @game.dig.season)}"]
+    :guess(spot, choice) => @guess(spot, choice, "study")
+    :guess_and_publish(spot, choice) => @guess(spot, choice, "publish")
+    :winter => if @game.drafts.is_empty() { ["winter"] } else { ["map", "winter", "winter"] }
+  }
+}
+
+fn words_outside_brackets(reply: Str) -> List<Text> {
+  var outside = "", depth = 0
+  for byte in reply.bytes {
+    if byte == '[' { depth += 1 }
+    outside.push(if depth == 0 and byte.is_letter() { byte } else { ' ' })
+    if byte == ']' { depth -= 1 }
+  }
+
+  outside.words().map(word => copy word)
+}
+
+test "a reading is printed outside brackets only if it survives on some floor" (
+  seed: Int,
+  moves: List<Move>,
+) {
+  readings = Set.of(Question.all.flat_map(question => question.readings()).map(known => known.word))
+  var session = Session(seed)
+  for move in [Move.brush(0)] + moves + [Move.winter, :winter, :winter] {
+    if session.is_over { break }
+    for line in session.lines_for(move) {
+      reply = session.respond(line)
+      expect reply.lines().all(row => row.size <= 80)
+      for word in words_outside_brackets(reply).filter(word => readings.has(word)) {
+        expect session.game.dig.evidence.sightings().any(sighting => sighting.word == word)
+      }
+    }
+  }
+}
+
+fn Session.her_articles(self) -> List<Article> {
+  @game.journal.articles.filter(article => article.author == :colleague)
+}
+
+test "she says and prints the same, whatever the player has guessed" (
+  seed: Int,
+  moves: List<Move>,
+) {
+  var guesser = Session(seed), digger = Session(seed)
+  for move in [Move.brush(1), :brush(2)] + moves + [Move.winter] {
+    if guesser.is_over { break }
+    for line in guesser.lines_for(move) { _ = guesser.respond(line) }
+    if move is :brush(_) | :winter {
+      for line in digger.lines_for(move) { _ = digger.respond(line) }
+    }
+
+    expect guesser.her_articles() == digger.her_articles()
+  }
+
+  for id in guesser.game.dig.evidence.gap_ids() {
+    expect guesser.respond("ask {id.label()}") == digger.respond("ask {id.label()}")
+  }
+}
+
+test "a player who reads every clue rightly is never embarrassed, and beats her" (seed: Int) {
+  var session = Session(seed), last_reply = ""
+  for floors in [[1, 1, 2, 3, 3], [4, 4, 5, 5, 6], [7, 8, 8, 9, 9]] {
+    for floor in floors { _ = session.respond("brush {floor}") }
+    for id, damage in copy session.game.dig.evidence.damage {
+      _ = session.respond("{id.label()} {buried.true_word(seed, damage.question)}")
+    }
+
+    expect session.respond("publish all").count("goes to the printer") == 6
+    last_reply = session.respond("winter")
+  }
+
+  expect session.is_over and not last_reply.contains("Erratum") and last_reply.contains("[FRIEND]")
 }

@@ -1,0 +1,38 @@
+#!/bin/sh
+# Plays the built game, $PROGRAM, from the first floor to the town's history.
+set -e
+
+expect_text() {
+  grep -qF -- "$1" out || { echo "expected '$1', but got:"; tail -n 60 out; exit 1; }
+}
+
+"$PROGRAM" --town 42 > out <<'MOVES'
+brush 1
+brush 1
+brush 2
+ask 1a
+1a poseidon
+1a nereus
+1b pirates
+publish all
+winter
+brush 4
+study 4a
+winter
+winter
+MOVES
+expect_text 'THANKS BE TO NEREUS (floor 2): it would fit here'
+expect_text '[POSEIDON] needs 31 stones'
+expect_text 'Rival  [PRIESTS]'
+expect_text 'You: [PIRATES] is an embarrassment, -7.'
+expect_text 'You: [NEREUS] is confirmed, +6.'
+expect_text 'A SHORT HISTORY OF HALCYRA'
+
+# A word of ten million letters is measured and refused like any other.
+{
+  printf 'brush 1\n1a '
+  head -c 10000000 /dev/zero | tr '\0' 'm'
+  printf '\nquit\n'
+} | "$PROGRAM" --town 42 > out
+expect_text 'needs 60000000 stones'
+expect_text 'go home'
