@@ -25,6 +25,15 @@ pub data Damage { question: Question, remains: Remains }
 
 pub data Evidence { passages: List<Passage> = [], damage: Map<GapId, Damage> = Map() }
 
+// Every earlier passage is as it was, and every damaged word still has the letters that it had.
+pub spec fn Evidence.keeps_letters_of(self, earlier: Evidence) -> Bool {
+  @passages.size >= earlier.passages.size
+    and @passages[..earlier.passages.size] == earlier.passages
+    and every id, damage in earlier.damage {
+      @damage.get(id) is some(now) and now.remains.keeps_letters_of(damage.remains)
+    }
+}
+
 pub fn Evidence.has(self, floor: Floor, part: Part) -> Bool {
   @passages.any(passage => passage.floor == floor and passage.part == part)
 }

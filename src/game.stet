@@ -13,6 +13,8 @@ pub type Game {
 }
   // Each pencilled restoration has passed the test of its own gap, as that gap is now.
   claim every id, draft in @drafts { @dig.evidence.open_gap(id) == draft.gap }
+  // No move alters a surviving letter.
+  claim every method { @dig.evidence.keeps_letters_of(old @dig.evidence) }
   // What's in print stays as it was printed.
   claim every method {
     @journal.articles.size >= (old @journal.articles).size
@@ -26,6 +28,7 @@ pub fn Game.brush(edit self, floor: Floor) -> Part { @dig.brush(floor) }
 pub type NotOpen = not_uncovered | mended | in_print
 
 pub fn Game.gap_at(self, id: GapId) -> Gap {
+  claim succeeds == (@dig.evidence.open_gap(id) is not none)
   claim if succeeds { @dig.evidence.open_gap(id) == result }
 
   if not @dig.evidence.damage.has(id) { fail NotOpen.not_uncovered }
