@@ -12,3 +12,14 @@
 4. My colleague argues only from what has been uncovered. She can't see what's still buried, and no guess, mine or hers, counts as evidence.
 5. What I've published stays as I published it. It's confirmed only if the fragments spell it, and embarrassed only if they contradict it.
 6. The game is fair: the word that was really there is always accepted, and the evidence for it can be uncovered before any fragment gives it away.
+
+## Other rules
+- A season has five days and opens three floors, so one of its six panels and borders has to wait. Earlier floors stay open, and unused days are lost.
+- Each gap lies within one word. Any letters that fit are accepted, even if they spell nothing, and either the whole word or just its missing letters may be typed.
+- Dr. Quarrie knows three readings for each gap, which are the same in every town. One of them is true, and she isn't told which. She offers those that fit.
+- She gives a reading one point for each place where its word survives whole, and one more for each neighboring word that the place shares with the gap. Two shared words make a stock phrase.
+- A word that fragments have completed is evidence. One that still lacks a letter isn't.
+- At the end of each season, before the sieving, she publishes on each gap where one reading leads or is the only one left. Like the player, she prints once on a gap.
+- A gap gets a third of its letters, rounded down, in the first winter after it's uncovered, and the rest in the next. The third winter fills every uncovered gap, and ends the game.
+- A stroke survives at a gap's edge only if it leaves at least two of her readings standing.
+- A pencilled word is rubbed out if a fragment contradicts it or fills its gap. So `winter` has to be typed twice in a row while anything is in pencil.
