@@ -2,12 +2,14 @@ import ./buried
 import ./journal { Article }
 import ./questions { Choice, Question }
 
-// Plays the lines in town 1, and returns the last reply as one line, so that it doesn't matter
-// where a sentence was wrapped.
-fn play(lines: [Str]) -> Text {
-  var session = Session(1), reply = ""
+fn unwrapped(reply: Str) -> Text { reply.words().list().join(" ") }
+
+// Plays the lines, and returns the last reply as one line, so that it doesn't matter where a
+// sentence was wrapped.
+fn play(lines: [Str], town: Int = 1) -> Text {
+  var session = Session(town), reply = ""
   for line in lines { reply = session.respond(line) }
-  reply.words().list().join(" ")
+  unwrapped(reply)
 }
 
 test "a floor can be read only once it's been brushed" {
@@ -58,6 +60,40 @@ test "a proposal is met with rivals, and with what each would mean" {
   expect reply.contains("Rival [PIRATES] No parallel on any floor so far. If so: Halcyra began")
   expect reply.contains("Rival [PRIESTS]") and reply.contains("every bit as good")
   expect play(["brush 1", "1b clouds"]).contains("can make no history out of it")
+}
+
+test "a word that isn't one of her readings is granted its parallel" {
+  var session = Session(7)
+  for line in ["brush 1", "brush 3"] { _ = session.respond(line) }
+  expect session.respond("1b miners") == """
+    Dr. Quarrie kneels with her ruler. "[MINERS] needs 25 stones, and the gap
+    has 25. Exact, and it suits the stroke."
+
+      Yours  [MINERS]   Compare MINERS (floor 3).
+                        She has no history on file for this word.
+
+      Rival  [PIRATES]  No parallel on any floor so far.
+                        If so: Halcyra began as a robbers' nest, and was still
+                        proud of it.
+
+      Rival  [PRIESTS]  No parallel on any floor so far.
+                        If so: Halcyra was a shrine first, and the town grew up
+                        to feed pilgrims.
+
+    "It has a parallel, I grant you. I should sooner print [PIRATES]."
+
+    [MINERS] is pencilled in. 'publish 1b' would put it in print.
+    """
+}
+
+test "a word that isn't one of her readings, and has no parallel, is called original" {
+  (typed, word, rival) =
+    each(("1b fishers", "[FISHERS]", "[PIRATES]"), ("1a pontus", "[PONTUS]", "[NEREUS]"))
+  reply = play(["brush 1", typed], town: 7)
+  expect reply.contains(
+    "Yours {word} No parallel on any floor so far. She has no history on file for this word. Rival"
+  )
+  expect reply.contains("\"It's certainly original. I should sooner print {rival}.\"")
 }
 
 test "she cites a parallel only once it's uncovered" {
