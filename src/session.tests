@@ -260,3 +260,44 @@ test "a player who reads every clue rightly is never embarrassed, and beats her"
 
   expect session.is_over and not last_reply.contains("Erratum") and last_reply.contains("[FRIEND]")
 }
+
+fn after_moves(seed: Int, moves: [Move]) -> Session {
+  var session = Session(seed)
+  for move in moves {
+    for line in session.lines_for(move) { _ = session.respond(line) }
+    if session.is_over { break }
+  }
+
+  session
+}
+
+// The words that a player is likeliest to try: those on the floors, and her readings of any gap.
+fn likely_words(on_floors: [Text]) -> Set<Text> {
+  Set.of(
+    on_floors + Question.all.flat_map(question => question.readings()).map(known => known.word)
+  )
+}
+
+test "what she says of an accepted word is true of the floors and of her files" (
+  seed: Int,
+  moves: List<Move>,
+  spot: Spot,
+) {
+  var session = after_moves(seed, [Move.brush(0), :brush(2)] + moves)
+  id = session.pick(spot) else panic("two floors have been brushed")
+  question = session.game.dig.evidence.damage_at(id).question
+  on_floors = session.game.dig.evidence.sightings().map(sighting => sighting.word)
+  for word in likely_words(on_floors) {
+    reply = unwrapped(session.respond("{id.label()} {word}"))
+    if not reply.contains("is pencilled in") { continue }
+    pencilled = (session.game.drafts.get(id) else panic("she said that it's pencilled in")).word()
+    has_parallel = on_floors.has(pencilled)
+    is_hers = question.readings().any(reading => reading.word == pencilled)
+
+    // She can't tell what kind of word it is, so she mustn't bring up the kind that's wanted.
+    expect not reply.contains(question.sought)
+    expect reply.contains("original") == (not is_hers and not has_parallel)
+    expect reply.contains("It has a parallel, I grant you.") == (not is_hers and has_parallel)
+    expect reply.count("She has no history on file for this word.") == if is_hers { 0 } else { 1 }
+  }
+}
