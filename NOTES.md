@@ -12,11 +12,13 @@
 4. My colleague argues only from what has been uncovered. She can't see what's still buried, and no guess, mine or hers, counts as evidence.
 5. What I've published stays as I published it. It's confirmed only if the fragments spell it, and embarrassed only if they contradict it.
 6. The game is fair: the word that was really there is always accepted, and the evidence for it can be uncovered before any fragment gives it away.
+7. My colleague never calls a word original if she has a parallel for it, and never says that my word is the wrong kind of word.
 
 ## Other rules
 - A season has five days and opens three floors, so one of its six panels and borders has to wait. Earlier floors stay open, and unused days are lost.
 - Each gap lies within one word. Any letters that fit are accepted, even if they spell nothing, and either the whole word or just its missing letters may be typed.
 - Dr. Quarrie knows three readings for each gap, which are the same in every town. One of them is true, and she isn't told which. She offers those that fit.
+- Of an accepted word that isn't one of those three, she says that it has a parallel if it has any, and otherwise that it's original. Either way she names her best supported reading as the one to print.
 - She gives a reading one point for each place where its word survives whole, and one more for each neighboring word that the place shares with the gap. Two shared words make a stock phrase.
 - A word that fragments have completed is evidence. One that still lacks a letter isn't.
 - At the end of each season, before the sieving, she publishes on each gap where one reading leads or is the only one left. Like the player, she prints once on a gap.

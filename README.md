@@ -7,6 +7,10 @@ would mean for the town. Each winter, loose fragments confirm or embarrass what 
 
 She only counts words. You can beat her by reading what the floors say.
 
+She knows what three readings of each gap would mean, and no more. Any other word that fits is
+accepted, and she cites its parallels, but she has no history on file for it and can't tell whether
+it makes sense. She'd always sooner print one of her own, however good yours is.
+
 ## Playing
 Build it with `stet build`, and then:
 
@@ -49,6 +53,8 @@ The build also refuses any code but the dig's that reads the buried text or the 
 - That the screens show a reading outside brackets only if it survives on some floor.
 - That Dr. Quarrie advises and publishes the same whatever you've guessed, that she finds the
   parallels and their shared words, and how she ranks them.
+- That she never calls a word original if she has a parallel for it, or says that it's the wrong
+  kind of word.
 - That the game is fair: the true word always fits, the fragments spell it, a fresh gap has a rival
   reading, and each gap's parallel or clue can be uncovered in the season that opens it.
 - The commands, the drawings and the score.

@@ -59,7 +59,7 @@ test "a proposal is met with rivals, and with what each would mean" {
   expect reply.contains("Yours [SLAVES] No parallel on any floor so far. If so: Runaways founded")
   expect reply.contains("Rival [PIRATES] No parallel on any floor so far. If so: Halcyra began")
   expect reply.contains("Rival [PRIESTS]") and reply.contains("every bit as good")
-  expect play(["brush 1", "1b clouds"]).contains("can make no history out of it")
+  expect play(["brush 1", "1b clouds"]).contains("She has no history on file for this word.")
 }
 
 test "a word that isn't one of her readings is granted its parallel" {

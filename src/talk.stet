@@ -59,7 +59,7 @@ fn set_out(edit page: Page, whose: Str, case: Case, question: Question) {
   consequence = if question.meaning_of(case.reading.word()) is some(meaning) {
     "If so: {meaning}"
   } else {
-    "She can make no history out of it, since the line wants {question.sought}."
+    "She has no history on file for this word."
   }
 
   lead = "  {whose.pad_end(7)}{case.reading.text().pad_end(10)} "
@@ -71,7 +71,13 @@ fn judgment(mine: Case, rivals: [Case], is_known: Bool) -> Text {
   best = rivals.first() else return "I've tried to find a rival that fits, and I can't. How dull."
   rival = best.reading.text()
   if not is_known {
-    return "It's certainly original. I should sooner print {rival}."
+    remark = if mine.parallels.is_empty() {
+      "It's certainly original."
+    } else {
+      "It has a parallel, I grant you."
+    }
+
+    return "{remark} I should sooner print {rival}."
   }
 
   if best.weight() > mine.weight() {
