@@ -136,6 +136,54 @@ test "a standing reading is shown around the letters that have turned up" {
     == "[HECA]TE goes to the printer for 1a, with 4 points at stake."
 }
 
+// In town 7, the first winter leaves HE[...] at 1a, PR[...] at 1b and [...]ER at 2a.
+fn after_fragments(lines: [Str]) -> Text { play(["brush 1", "brush 2", "winter"] + lines, town: 7) }
+
+fn keep_those_letters(floor_reads: Str) -> Text {
+  "\"The floor reads {floor_reads}. Keep those letters, and fill the gap.\" Refused."
+}
+
+const a_to_z = "\"They had the letters A to Z, and managed without anything else.\""
+
+test "a word that contradicts a fragment is refused for that, and not for its width" {
+  expect after_fragments(["1b pirates"]) == keep_those_letters("PR[...]")
+  expect after_fragments([each("2a pearls", "2a [pearls]")]) == keep_those_letters("[...]ER")
+}
+
+test "letters outside brackets make a whole word, which has to agree with the fragments" {
+  expect after_fragments([each("1a ne[re]", "1a he[]", "1a cate[]", "1a [ca]te", "1a cate]")])
+    == keep_those_letters("HE[...]")
+  expect after_fragments([each("1a h[ermes]", "1a he[rmes]", "1a [he]rmes", "1a he[rmes")])
+    .contains("HE[RMES] is pencilled in.")
+}
+
+test "any other entry is the whole word or its missing letters" {
+  typed = each("cate", "[cate]", "hecate", "[hecate]", "[ca][te]", "[[ca]te]", "[cate")
+  expect after_fragments(["1a {typed}"]).contains("HE[CATE] is pencilled in.")
+  expect after_fragments(["1a [nere]"]).contains("HE[NERE] is pencilled in.")
+  expect after_fragments(["1b priests"]).contains("PR[IESTS] is pencilled in.")
+  expect after_fragments(["2a silv"]).contains("[SILV]ER is pencilled in.")
+}
+
+test "a word that keeps the fragment's letters can still be refused for its width" {
+  expect after_fragments([each("1a heracles", "1a he[racles]")])
+    == "\"HE[RACLES] needs 24 stones, and the gap has 17. Were you planning to move the wall?\" Refused."
+  expect after_fragments([each("1a cat", "1a he[cat]")])
+    == "\"HE[CAT] needs 12 stones, and the gap has 17. Did they fill the rest with fish?\" Refused."
+}
+
+test "an entry that isn't made of letters is told so, whatever the fragments say" {
+  expect after_fragments([each("1b pir4tes", "1b pi[r4tes]", "1b []", "1b ][", "1b é[iests]")])
+    == a_to_z
+}
+
+test "a word that contradicts a fragment disturbs neither pencil nor print" {
+  expect after_fragments(["1a h[ermes]", "1a ne[re]", "1a he[]", "publish 1a"])
+    == "HE[RMES] goes to the printer for 1a, with 4 points at stake."
+  expect after_fragments(["1a hermes", "publish 1a", each("1a nereus", "1a ne[re]")])
+    .contains("live with it")
+}
+
 test "a gap that's in print or mended takes no new word" {
   expect play(["brush 1", "1a hermes", "publish 1a", "1a hecate"]).contains("live with it")
   expect play(["brush 1", "winter", "winter", "1a hermes"]).contains("nothing left to guess")
