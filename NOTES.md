@@ -13,10 +13,15 @@
 5. What I've published stays as I published it. It's confirmed only if the fragments spell it, and embarrassed only if they contradict it.
 6. The game is fair: the word that was really there is always accepted, and the evidence for it can be uncovered before any fragment gives it away.
 7. My colleague never calls a word original if she has a parallel for it, and never says that my word is the wrong kind of word.
+8. If I type brackets with a letter outside them, what's pencilled in is the very word that I typed, or nothing.
 
 ## Other rules
 - A season has five days and opens three floors, so one of its six panels and borders has to wait. Earlier floors stay open, and unused days are lost.
 - Each gap lies within one word. Any letters that fit are accepted, even if they spell nothing, and either the whole word or just its missing letters may be typed.
+- A word agrees with a gap if, with its brackets taken out, it has the surviving letters in their places and at least one letter more.
+- An entry that has brackets, with a letter outside them, is a whole word. If it agrees, it's tested as usual, wherever its brackets were put. If not, she refuses it by pointing to the surviving letters.
+- Any other entry that doesn't agree is taken as the missing letters, unless it's too wide for that, when she points to the surviving letters too. One that agrees is taken as the whole word, unless it fits only as the missing letters.
+- An entry with no letters, or with anything but letters and brackets, gets the reply about A to Z. No refusal disturbs a word that's already in pencil.
 - Dr. Quarrie knows three readings for each gap, which are the same in every town. One of them is true, and she isn't told which. She offers those that fit.
 - Of an accepted word that isn't one of those three, she says that it has a parallel if it has any, and otherwise that it's original. Either way she names her best supported reading as the one to print.
 - She gives a reading one point for each place where its word survives whole, and one more for each neighboring word that the place shares with the gap. Two shared words make a stock phrase.

@@ -1,5 +1,7 @@
 import ./buried
+import ./gap { Gap }
 import ./journal { Article }
+import ./letters { width }
 import ./questions { Choice, Question }
 
 fn unwrapped(reply: Str) -> Text { reply.words().list().join(" ") }
@@ -347,5 +349,69 @@ test "what she says of an accepted word is true of the floors and of her files" 
     expect reply.contains("original") == (not is_hers and not has_parallel)
     expect reply.contains("It has a parallel, I grant you.") == (not is_hers and has_parallel)
     expect reply.count("She has no history on file for this word.") == if is_hers { 0 } else { 1 }
+  }
+}
+
+fn fits(gap: Gap, lost: Str) -> Bool {
+  _ = gap.restore(lost) catch _ { return false }
+  true
+}
+
+// The rules for an entry, as NOTES.md gives them. Returns the letters that she should measure, or
+// none if she should point to the surviving ones.
+fn model_letters(gap: Gap, word: Str, has_letter_outside: Bool) -> Str? {
+  agrees = word.starts_with(gap.head)
+    and word.ends_with(gap.tail)
+    and word.size > gap.head.size + gap.tail.size
+  if not agrees {
+    return if has_letter_outside or width(word) > gap.space + 1 { none } else { word }
+  }
+
+  middle = word[gap.head.size..word.size - gap.tail.size]
+  if has_letter_outside or fits(gap, middle) or not fits(gap, word) { middle } else { word }
+}
+
+// Every beginning of each reading, both alone and between the gap's surviving letters.
+fn attempts(question: Question, gap: Gap) -> List<Text> {
+  var words = List<Text>()
+  for reading in question.readings() {
+    for size in 1..=reading.word.size {
+      words.push(reading.word[..size])
+      words.push(gap.head + reading.word[..size] + gap.tail)
+    }
+  }
+
+  words
+}
+
+test "she answers the word that was typed, wherever its brackets are" (
+  seed: Int,
+  spot: Spot,
+  skipped: Size,
+  enclosed: Size,
+) {
+  var session = after_moves(seed, [:brush(0), :brush(1), :brush(2), :winter, :brush(3)])
+  id = session.pick(spot) else panic("four floors have been brushed")
+  gap = session.game.gap_at(id)
+  for word in attempts(session.game.dig.evidence.damage_at(id).question, gap) {
+    from = skipped % (word.size + 1)
+    to = from + enclosed % (word.size - from + 1)
+    entries: List<(Text, Bool)> = [
+      (word, false),
+      ("[{word}]", false),
+      ("{word[..from]}[{word[from..to]}]{word[to..]}", to - from < word.size),
+    ]
+    for (typed, has_letter_outside) in entries {
+      var expected = session.game.drafts.get(id)?.word()
+      reply = unwrapped(session.respond("{id.label()} {typed}"))
+      if model_letters(gap, word, has_letter_outside) is some(lost) {
+        expect reply.contains("\"{gap.head}[{lost}]{gap.tail} ")
+        if fits(gap, lost) { expected = gap.head + lost + gap.tail }
+      } else {
+        expect reply == keep_those_letters("{gap.head}[...]{gap.tail}")
+      }
+
+      expect session.game.drafts.get(id)?.word() == expected
+    }
   }
 }
