@@ -1,6 +1,7 @@
 # Notes
 
 ## Open questions
+- Which letters are outside brackets that don't pair up? Here a `[` that's never closed runs to the end, so `[cate` is `[cate]`. A `]` that was never opened encloses nothing, so `cate]` is a whole word.
 - SPEC.md refuses a restoration only for its width. Should one that contradicts a partial stroke be refused too? Here it is, since a stroke is a piece of a surviving letter.
 - How exactly must a restoration fit? Here it may be one stone over or under, since a mosaicist could crowd or spread a word a little.
 - SPEC.md doesn't mention saving. A game is one sitting, and nothing is saved.

@@ -31,6 +31,10 @@ It reads and prints whole lines. A game is one sitting, and nothing is saved.
 | `winter` | end the season, and sieve for fragments |
 | `help`, `quit` | |
 
+Once fragments have left HE[...], you can type the whole word or just its missing letters: `hecate`
+or `cate`. With letters outside brackets, as in `he[cate]`, it's always the whole word. A word has
+to keep the letters that survive.
+
 Each letter that you publish in brackets wins a point if the word is confirmed, and loses one if
 it's contradicted. Waiting for fragments is safer, but leaves fewer letters to win.
 
@@ -55,6 +59,7 @@ The build also refuses any code but the dig's that reads the buried text or the 
   parallels and their shared words, and how she ranks them.
 - That she never calls a word original if she has a parallel for it, or says that it's the wrong
   kind of word.
+- How an entry and its brackets are read, and which reason she gives for refusing it.
 - That the game is fair: the true word always fits, the fragments spell it, a fresh gap has a rival
   reading, and each gap's parallel or clue can be uncovered in the season that opens it.
 - The commands, the drawings and the score.

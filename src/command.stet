@@ -1,5 +1,6 @@
 // Reads a line that the player typed.
 import ./floors { Floor, GapId }
+import ./gap { Entry }
 
 pub type Command =
   | help
@@ -8,7 +9,7 @@ pub type Command =
   | look(Floor)
   | study(GapId)
   | ask(GapId)
-  | restore(GapId, typed: Text)
+  | restore(GapId, Entry)
   | erase(GapId)
   | publish(GapId)
   | publish_all
@@ -41,10 +42,31 @@ fn one_gap(words: [Str]) -> GapId {
   parse_gap(word) else fail Mistake.gap
 }
 
-// The player may type the brackets too, as a scholar would.
+// A bracket that's never closed runs to the end, and one that was never opened encloses nothing.
+fn has_letter_outside_brackets(word: Str) -> Bool {
+  var depth = 0
+  for byte in word.bytes {
+    if byte == '[' { depth += 1 }
+    if byte == ']' and depth > 0 { depth -= 1 }
+    if byte.is_letter() and depth == 0 { return true }
+  }
+
+  false
+}
+
+// The player may type the brackets too, as a scholar would. Letters outside them stand for those
+// that survive, so the entry is then a whole word.
+fn parse_entry(word: Str) -> Entry {
+  has_brackets = word.has('[') or word.has(']')
+  Entry {
+    text: word.upper_ascii().replace("[", "").replace("]", ""),
+    is_whole_word: has_brackets and has_letter_outside_brackets(word),
+  }
+}
+
 fn restoration(words: [Str]) -> Command {
   [label, word] = words else fail Mistake.wording
-  :restore(one_gap([label]), word.upper_ascii().replace("[", "").replace("]", ""))
+  :restore(one_gap([label]), parse_entry(word))
 }
 
 pub fn parse(line: Str) -> Command {
@@ -77,8 +99,9 @@ test "a floor has to be on the plan" {
 }
 
 test "a restoration can be typed in several ways" {
-  expect parse(each("restore 2b vow", "2B Vow", "2b [VOW]", "restore 2b v[ow]"))
-    == :restore(GapId { floor: :merchant, letter: 'b' }, "VOW")
+  id = GapId { floor: :merchant, letter: 'b' }
+  expect parse(each("restore 2b vow", "2B Vow", "2b [VOW]")) == :restore(id, Entry { text: "VOW" })
+  expect parse("restore 2b v[ow]") == :restore(id, Entry { text: "VOW", is_whole_word: true })
   expect parse(each("restore", "restore 2b", "2b a vow")) fails :wording
   expect parse(
     each("study", "study 2", "study 0a", "study 22", "study é", "restore b2 vow")

@@ -35,15 +35,20 @@ pub fn Game.gap_at(self, id: GapId) -> Gap {
   @dig.evidence.open_gap(id) else fail NotOpen.mended
 }
 
+// Returns the gap if the player may still pencil a word into it.
+pub fn Game.unpublished_gap(self, id: GapId) -> Gap {
+  gap = @gap_at(id)
+  if @journal.article(:player, id) is not none { fail NotOpen.in_print }
+  gap
+}
+
 // Pencils the letters in, in place of any earlier draft.
 pub fn Game.restore(edit self, id: GapId, letters: Str) -> Restoration {
   claim identical(@dig, old @dig)
   claim if fails { identical(self, old self) }
   claim if succeeds { result.letters == letters and @drafts.get(id) == result }
 
-  gap = @gap_at(id)
-  if @journal.article(:player, id) is not none { fail NotOpen.in_print }
-  draft = gap.restore(letters)
+  draft = @unpublished_gap(id).restore(letters)
   @drafts[id] = draft
   draft
 }

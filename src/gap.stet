@@ -25,6 +25,8 @@ fn is_explained(stroke: Stroke, letters: Str) -> Bool {
   }
 }
 
+fn Gap.is_too_wide(self, letters: Str) -> Bool { width(letters) - leeway > @space }
+
 pub fn Gap.restore(self, letters: Str) -> Restoration {
   claim if succeeds { result.gap == self and result.letters == letters }
   claim succeeds
@@ -34,7 +36,7 @@ pub fn Gap.restore(self, letters: Str) -> Restoration {
       and every stroke in @strokes { is_explained(stroke, letters) })
 
   if letters.is_empty() or not is_lettering(letters) { fail Objection.not_letters }
-  if width(letters) - leeway > @space { fail Objection.too_wide }
+  if @is_too_wide(letters) { fail Objection.too_wide }
   if width(letters) + leeway < @space { fail Objection.too_narrow }
   if @strokes.first_where(stroke => not is_explained(stroke, letters)) is some(stroke) {
     fail Objection.against(stroke)
@@ -61,9 +63,20 @@ pub fn Gap.fit(self, word: Str) -> Restoration? {
   @restore(missing) catch _ { none }
 }
 
-// People type either the whole word or only its missing letters. Returns the missing letters.
-pub fn Gap.letters_meant(self, typed: Str) -> Text {
-  missing = @missing_from(typed) else return typed
+// What the player typed for a gap, with its brackets taken out. Unless they marked it as a whole
+// word, it may be either that or only the missing letters.
+pub data Entry { text: Text, is_whole_word: Bool = false }
+
+// Returns the letters that the entry proposes for the hole, or none if it's a word that contradicts
+// the surviving letters. What isn't lettering is passed on, for `restore` to refuse.
+pub fn Gap.letters_meant(self, entry: Entry) -> Text? {
+  typed = entry.text
+  if not is_lettering(typed) { return typed }
+  missing = @missing_from(typed) else {
+    return if entry.is_whole_word or @is_too_wide(typed) { none } else { typed }
+  }
+
+  if entry.is_whole_word { return missing }
   is_only_the_missing = @fit(typed) is none and @fit(@head + typed + @tail) is not none
   if is_only_the_missing { typed } else { missing }
 }

@@ -34,11 +34,23 @@ test "surviving letters stay outside the brackets, and can't be written over" {
 }
 
 test "either the whole word or its missing letters can be typed" {
-  expect Gap { head: "PI", space: 20 }.letters_meant(each("PIRATES", "RATES")) == "RATES"
-  expect Gap { head: "PI", space: 20 }.letters_meant("PIG") == "G"
+  gap = Gap { head: "PI", space: 20 }
+  expect gap.letters_meant(Entry { text: each("PIRATES", "RATES") }) == "RATES"
+  expect gap.letters_meant(Entry { text: "PIG" }) == "G"
 
   // The missing letters of LLAMA begin like the word itself.
-  expect Gap { head: "L", space: 18 }.letters_meant(each("LLAMA", "LAMA")) == "LAMA"
+  expect Gap { head: "L", space: 18 }.letters_meant(Entry { text: each("LLAMA", "LAMA") }) == "LAMA"
+}
+
+test "a whole word is never taken for the missing letters, even if they'd fit" {
+  gap = Gap { head: "L", space: 18 }
+  expect gap.letters_meant(Entry { text: "LAMA", is_whole_word: true }) == "AMA"
+  expect gap.letters_meant(Entry { text: each("MAIL", "L"), is_whole_word: true }) is none
+}
+
+test "letters that disagree are taken for the missing ones until they're two stones over" {
+  expect Gap { head: "PI", space: 19 }.letters_meant(Entry { text: "RATES" }) == "RATES"
+  expect Gap { head: "PI", space: 18 }.letters_meant(Entry { text: "RATES" }) is none
 }
 
 test "a fragment narrows the hole, and takes the place of the stroke on its side" {

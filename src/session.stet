@@ -3,7 +3,7 @@ import ./command { Command }
 import ./ending
 import ./floors { Floor, GapId }
 import ./game { Game, NotOpen }
-import ./gap { Objection }
+import ./gap { Entry, Objection }
 import ./page { Page }
 import ./report
 import ./talk
@@ -82,9 +82,9 @@ fn Session.brush(edit self, edit page: Page, floor: Floor) {
   page.say(view.calendar(@game.dig))
 }
 
-fn Session.restore(edit self, edit page: Page, id: GapId, typed: Str) {
-  gap = @game.gap_at(id)
-  letters = gap.letters_meant(typed)
+fn Session.restore(edit self, edit page: Page, id: GapId, entry: Entry) {
+  gap = @game.unpublished_gap(id)
+  letters = gap.letters_meant(entry) else return page.say(talk.contradiction(gap))
   draft = @game.restore(id, letters) catch Objection(objection) {
     return page.say(talk.refusal(gap, letters, objection))
   }
@@ -145,7 +145,7 @@ fn Session.obey(edit self, edit page: Page, order: Command) {
     :look(floor) => view.draw_floor(edit page, @game, floor)
     :study(id) => view.draw_gap(edit page, @game, id, @game.gap_at(id))
     :ask(id) => talk.advice(edit page, @game.dig.evidence, id, @game.gap_at(id))
-    :restore(id, typed) => @restore(edit page, id, typed)
+    :restore(id, entry) => @restore(edit page, id, entry)
     :erase(id) =>
       page.say(if @game.erase(id) { "Rubbed out." } else { "Nothing is pencilled there." })
     :publish(id) => @publish(edit page, [id])

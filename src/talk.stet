@@ -33,6 +33,11 @@ pub fn refusal(gap: Gap, proposed: Str, objection: Objection) -> Text {
   }
 }
 
+// For a word that doesn't keep the surviving letters.
+pub fn contradiction(gap: Gap) -> Text {
+  "\"The floor reads {gap.bracketed("...")}. Keep those letters, and fill the gap.\" Refused."
+}
+
 fn acceptance(draft: Restoration) -> Text {
   used = width(draft.letters)
   fit = if used > draft.gap.space {
