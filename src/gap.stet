@@ -70,6 +70,12 @@ pub data Entry { text: Text, is_whole_word: Bool = false }
 // Returns the letters that the entry proposes for the hole, or none if it's a word that contradicts
 // the surviving letters. What isn't lettering is passed on, for `restore` to refuse.
 pub fn Gap.letters_meant(self, entry: Entry) -> Text? {
+  // A word that agrees with the surviving letters is never said to contradict them.
+  claim if @missing_from(entry.text) is not none { result is not none }
+  claim if entry.is_whole_word and is_lettering(entry.text) and result is some(letters) {
+    @head + letters + @tail == entry.text
+  }
+
   typed = entry.text
   if not is_lettering(typed) { return typed }
   missing = @missing_from(typed) else {

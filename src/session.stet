@@ -83,6 +83,11 @@ fn Session.brush(edit self, edit page: Page, floor: Floor) {
 }
 
 fn Session.restore(edit self, edit page: Page, id: GapId, entry: Entry) {
+  // A whole word is pencilled in as it was typed, or else the pencil stays as it was.
+  claim if entry.is_whole_word {
+    @game.drafts.get(id)?.word() == entry.text or identical(@game.drafts, old @game.drafts)
+  }
+
   gap = @game.unpublished_gap(id)
   letters = gap.letters_meant(entry) else return page.say(talk.contradiction(gap))
   draft = @game.restore(id, letters) catch Objection(objection) {
