@@ -2,9 +2,6 @@
 
 ## Open questions
 - Which letters are outside brackets that don't pair up? Here a `[` that's never closed runs to the end, so `[cate` is `[cate]`. A `]` that was never opened encloses nothing, so `cate]` is a whole word.
-- SPEC.md refuses a restoration only for its width. Should one that contradicts a partial stroke be refused too? Here it is, since a stroke is a piece of a surviving letter.
-- How exactly must a restoration fit? Here it may be one stone over or under, since a mosaicist could crowd or spread a word a little.
-- SPEC.md doesn't mention saving. A game is one sitting, and nothing is saved.
 
 ## Rules that must always hold
 1. A letter that survives is never altered, by me, by my colleague or by a later find.
@@ -17,8 +14,10 @@
 8. If I type brackets with a letter outside them, what's pencilled in is the very word that I typed, or nothing.
 
 ## Other rules
+- For now a game is one sitting, and nothing is saved.
 - A season has five days and opens three floors, so one of its six panels and borders has to wait. Earlier floors stay open, and unused days are lost.
 - Each gap lies within one word. Any letters that fit are accepted, even if they spell nothing, and either the whole word or just its missing letters may be typed.
+- A word may be one stone over or under the gap's width. One that contradicts a partial stroke is refused.
 - A word agrees with a gap if, with its brackets taken out, it has the surviving letters in their places and at least one letter more.
 - An entry that has brackets, with a letter outside them, is a whole word. If it agrees, it's tested as usual, wherever its brackets were put. If not, she refuses it by pointing to the surviving letters.
 - Any other entry that doesn't agree is taken as the missing letters, unless it's too wide for that, when she points to the surviving letters too. One that agrees is taken as the whole word, unless it fits only as the missing letters.
