@@ -36,3 +36,11 @@ expect_text 'A SHORT HISTORY OF HALCYRA'
 } | "$PROGRAM" --town 42 > out
 expect_text 'needs 60000000 stones'
 expect_text 'go home'
+
+# One that contradicts a fragment is refused for that, however long it is.
+{
+  printf 'brush 1\nwinter\n1a ['
+  head -c 10000000 /dev/zero | tr '\0' 'm'
+  printf ']\n'
+} | "$PROGRAM" --town 7 > out
+expect_text '"The floor reads HE[...]. Keep those letters, and fill the gap." Refused.'
