@@ -46,8 +46,8 @@ src/buried.stet has the floors' text and clues, so it spoils the game.
   width and suits the strokes. A word in pencil still passes that test after fragments have come.
   The table of letter widths, and which letters suit a stroke, are only tested.
 - A restoration is written as the surviving letters with the restored ones between them in brackets.
-- An entry that's marked as a whole word is pencilled in as that very word, or else what's in pencil
-  stays as it was. Taking out its brackets, and marking it by where they stood, are only tested.
+- Once your brackets have been read as giving a whole word, as in `he[cate]`, that very word is
+  pencilled in, or else what's in pencil stays as it was. Reading the brackets is only tested.
 - Restoring, erasing and publishing leave the evidence as it was. Every parallel that Dr. Quarrie
   finds is a word that survives whole on the floor that she names.
 - Nothing in print is changed or withdrawn. A word is judged confirmed exactly when the mended word
@@ -61,7 +61,8 @@ The build also refuses any code but the dig's that reads the buried text or the 
   parallels and their shared words, and how she ranks them.
 - That she never calls a word original if she has a parallel for it, or says that it's the wrong
   kind of word.
-- How any other entry is read, and which reason she gives for a refusal.
+- Whether an entry is taken as the whole word or its missing letters, and which reason she gives for
+  a refusal.
 - That the game is fair: the true word always fits, the fragments spell it, a fresh gap has a rival
   reading, and each gap's parallel or clue can be uncovered in the season that opens it.
 - The commands, the drawings and the score.
