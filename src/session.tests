@@ -4,7 +4,7 @@ import ./journal { Article }
 import ./letters { width }
 import ./questions { Choice, Question }
 
-fn unwrapped(reply: Str) -> Text { reply.words().list().join(" ") }
+pub fn unwrapped(reply: Str) -> Text { reply.words().list().join(" ") }
 
 // Plays the lines, and returns the last reply as one line, so that it doesn't matter where a
 // sentence was wrapped.
@@ -218,9 +218,22 @@ test "the last winter tells the town's history, and what was wrongly printed" {
 }
 
 // The rest of these tests play whole games of generated moves, and check the rules in NOTES.md.
+// Other test files play such games too.
 
-type Spot = Int where 0 <= it < 18
-type Move = brush(Spot) | guess(Spot, Choice) | guess_and_publish(Spot, Choice) | winter
+pub type Spot = Int where 0 <= it < 18
+
+// One of her readings, the same with one letter changed, or a word that's copied from a floor.
+pub type Guess = hers(Choice) | own(Choice, Spot) | copied(Spot)
+
+pub type Move =
+  | brush(Spot)
+  | guess(Spot, Guess)
+  | guess_and_publish(Spot, Guess)
+  | erase(Spot)
+  | publish_all
+  | winter
+
+pub fn game_of(session: Session) -> read Game { session.game }
 
 // Returns one of the gaps that have been uncovered, so that few moves are wasted.
 fn Session.pick(self, spot: Spot) -> GapId? {
@@ -228,18 +241,38 @@ fn Session.pick(self, spot: Spot) -> GapId? {
   if ids.is_empty() { none } else { ids[spot % ids.size] }
 }
 
-fn Session.guess(self, spot: Spot, choice: Choice, then: Str) -> List<Text> {
+fn Session.word_for(self, id: GapId, guess: Guess) -> Text {
+  evidence = @game.dig.evidence
+  question = evidence.damage_at(id).question
+  match guess {
+    :hers(choice) => question.reading(choice).word
+    :own(choice, spot) => {
+      word = question.reading(choice).word
+      at = (spot + 1) % word.size
+      "{word[..at]}Z{word[at + 1..]}"
+    }
+    :copied(spot) => {
+      words = evidence.sightings().map(sighting => sighting.word)
+      fitting = words.filter(word => evidence.open_gap(id)?.fit(word) is not none)
+      if fitting.is_empty() { words[spot % words.size] } else { fitting[spot % fitting.size] }
+    }
+  }
+}
+
+fn Session.guess(self, spot: Spot, guess: Guess, then: Str) -> List<Text> {
   id = @pick(spot) else return []
-  word = @game.dig.evidence.damage_at(id).question.reading(choice).word
+  word = @word_for(id, guess)
   ["{id.label()} {word}", "{then} {id.label()}", "look {id.floor.number()}", "journal"]
 }
 
-fn Session.lines_for(self, move: Move) -> List<Text> {
+pub fn lines_for(session: Session, move: Move) -> List<Text> {
   match move {
-    :brush(spot) => ["brush {1 + spot % (3 * @game.dig.season)}"]
-    :guess(spot, choice) => @guess(spot, choice, "study")
-    :guess_and_publish(spot, choice) => @guess(spot, choice, "publish")
-    :winter => if @game.drafts.is_empty() { ["winter"] } else { ["map", "winter", "winter"] }
+    :brush(spot) => ["brush {1 + spot % (3 * session.game.dig.season)}"]
+    :guess(spot, guess) => session.guess(spot, guess, "study")
+    :guess_and_publish(spot, guess) => session.guess(spot, guess, "publish")
+    :erase(spot) => if session.pick(spot) is some(id) { ["erase {id.label()}"] } else { [] }
+    :publish_all => ["publish all"]
+    :winter => if session.game.drafts.is_empty() { ["winter"] } else { ["map", "winter", "winter"] }
   }
 }
 
@@ -262,7 +295,7 @@ test "a reading is printed outside brackets only if it survives on some floor" (
   var session = Session(seed)
   for move in [Move.brush(0)] + moves + [Move.winter, :winter, :winter] {
     if session.is_over { break }
-    for line in session.lines_for(move) {
+    for line in lines_for(session, move) {
       reply = session.respond(line)
       expect reply.lines().all(row => row.size <= 80)
       for word in words_outside_brackets(reply).filter(word => readings.has(word)) {
@@ -283,9 +316,9 @@ test "she says and prints the same, whatever the player has guessed" (
   var guesser = Session(seed), digger = Session(seed)
   for move in [Move.brush(1), :brush(2)] + moves + [Move.winter] {
     if guesser.is_over { break }
-    for line in guesser.lines_for(move) { _ = guesser.respond(line) }
+    for line in lines_for(guesser, move) { _ = guesser.respond(line) }
     if move is :brush(_) | :winter {
-      for line in digger.lines_for(move) { _ = digger.respond(line) }
+      for line in lines_for(digger, move) { _ = digger.respond(line) }
     }
 
     expect guesser.her_articles() == digger.her_articles()
@@ -314,7 +347,7 @@ test "a player who reads every clue rightly is never embarrassed, and beats her"
 fn after_moves(seed: Int, moves: [Move]) -> Session {
   var session = Session(seed)
   for move in moves {
-    for line in session.lines_for(move) { _ = session.respond(line) }
+    for line in lines_for(session, move) { _ = session.respond(line) }
     if session.is_over { break }
   }
 
