@@ -276,6 +276,20 @@ pub fn lines_for(session: Session, move: Move) -> List<Text> {
   }
 }
 
+// A plain list of moves seldom gets far into the later trenches, so a summer begins in its own.
+pub data Summer { brushed: [Spot; 3], moves: List<Move> }
+
+pub fn whole_game(summers: [Summer; 3]) -> List<Move> {
+  var moves = List<Move>()
+  for earlier, summer in summers {
+    for spot in summer.brushed { moves.push(:brush(3 * earlier + spot % 3)) }
+    moves.extend(summer.moves.filter(move => move is not :winter))
+    moves.push(:winter)
+  }
+
+  moves
+}
+
 fn words_outside_brackets(reply: Str) -> List<Text> {
   var outside = "", depth = 0
   for byte in reply.bytes {
