@@ -58,8 +58,18 @@ pub fn Evidence.gaps_on(self, floor: Floor) -> List<GapId> {
   @gap_ids().filter(id => id.floor == floor)
 }
 
+// All of the word's letters are in the floor, and this is what they spell.
+pub spec fn Evidence.spells(self, word: Word, text: Text) -> Bool {
+  match word {
+    :intact(letters) => letters == text
+    :damaged(id) => @damage.get(id) is some(found) and found.remains == :mended(text)
+  }
+}
+
 // Returns none for a word that has lost any letter, whatever has been guessed about it.
 pub fn Evidence.surviving(self, word: Word) -> Text? {
+  claim every text: Text { (result == text) == @spells(word, text) }
+
   match word {
     :intact(text) => text
     :damaged(id) => if @damage.get(id)?.remains is some(:mended(text)) { text } else { none }
@@ -91,12 +101,7 @@ pub fn Evidence.context_of(self, id: GapId) -> Context {
 pub spec fn Evidence.attests(self, floor: Floor, text: Text) -> Bool {
   any passage in @passages {
     passage.floor == floor and any line in passage.lines {
-      any word in line {
-        match word {
-          :intact(letters) => letters == text
-          :damaged(id) => @damage.get(id) is some(found) and found.remains == :mended(text)
-        }
-      }
+      any word in line { @spells(word, text) }
     }
   }
 }

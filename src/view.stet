@@ -47,6 +47,14 @@ fn my_letters(game: Game, id: GapId, gap: Gap) -> Text? {
 }
 
 fn word_text(game: Game, word: Word) -> Text {
+  // Whatever has been guessed, only the letters that survive in this word stand outside brackets.
+  claim if game.dig.evidence.surviving(word) is some(text) { result == text }
+  claim if word is :damaged(id) and game.dig.evidence.open_gap(id) is some(gap) {
+    result.starts_with(gap.head + "[") and result.ends_with("]" + gap.tail)
+  }
+
+  claim if word is :damaged(id) and game.drafts.get(id) is some(draft) { result == draft.text() }
+
   match word {
     :intact(text) => text
     :damaged(id) => match game.dig.evidence.damage_at(id).remains {
