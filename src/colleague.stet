@@ -14,7 +14,16 @@ pub fn Parallel.phrase(self) -> Text { (@shared.before + [@word] + @shared.after
 // One shared word, such as THE, may be chance.
 pub fn Parallel.is_stock_phrase(self) -> Bool { @words_shared() >= 2 }
 
+// Both lists begin with these words, and then they differ or one of them ends.
+spec fn is_common_start(words: [Text], a: [Text], b: [Text]) -> Bool {
+  words.is_prefix_of(a)
+    and words.is_prefix_of(b)
+    and (words.size == a.size or words.size == b.size or a[words.size] != b[words.size])
+}
+
 fn common_start(a: [Text], b: [Text]) -> List<Text> {
+  claim is_common_start(result, a, b)
+
   var common = List<Text>()
   for at, word in a {
     if b.get(at) != word { break }
@@ -26,6 +35,12 @@ fn common_start(a: [Text], b: [Text]) -> List<Text> {
 
 fn compare(sighting: Sighting, beside_gap: Context) -> Parallel {
   claim result.floor == sighting.floor and result.word == sighting.word
+  claim is_common_start(result.shared.after, sighting.context.after, beside_gap.after)
+  claim is_common_start(
+    result.shared.before.reversed(),
+    sighting.context.before.reversed(),
+    beside_gap.before.reversed(),
+  )
 
   before = common_start(sighting.context.before.reversed(), beside_gap.before.reversed()).reversed()
   after = common_start(sighting.context.after, beside_gap.after)
@@ -34,6 +49,10 @@ fn compare(sighting: Sighting, beside_gap: Context) -> Parallel {
 
 fn all_parallels(evidence: Evidence, id: GapId) -> List<Parallel> {
   claim every parallel in result { evidence.attests(parallel.floor, parallel.word) }
+  claim every floor: Floor, word: Text {
+    result.count(found => found.floor == floor and found.word == word)
+      == evidence.times_attested(floor, word)
+  }
 
   beside_gap = evidence.context_of(id)
   evidence.sightings().map(sighting => compare(sighting, beside_gap))
@@ -59,8 +78,17 @@ pub spec fn is_founded(case: Case, evidence: Evidence) -> Bool {
   }
 }
 
+// Each floor is cited once for every place where the reading's word survives on it.
+pub spec fn is_complete(case: Case, evidence: Evidence) -> Bool {
+  every floor: Floor {
+    case.parallels.count(parallel => parallel.floor == floor)
+      == evidence.times_attested(floor, case.reading.word())
+  }
+}
+
 pub fn case_for(evidence: Evidence, id: GapId, reading: Restoration) -> Case {
   claim result.reading == reading and is_founded(result, evidence)
+  claim is_complete(result, evidence)
 
   word = reading.word()
   Case { reading, parallels: all_parallels(evidence, id).filter(parallel => parallel.word == word) }

@@ -81,6 +81,13 @@ pub fn Evidence.surviving(self, word: Word) -> Text? {
 pub data Context { before: List<Text>, after: List<Text> }
 
 pub fn Evidence.context_in(self, line: [Word], at: Int) -> Context {
+  claim every i, text in result.after { @spells(line[at + 1 + i], text) }
+  claim every i, text in result.before { @spells(line[at - result.before.size + i], text) }
+
+  // Neither side stops early.
+  claim if line.get(at + 1 + result.after.size) is some(next) { @surviving(next) is none }
+  claim if line.get(at - 1 - result.before.size) is some(next) { @surviving(next) is none }
+
   var before = List<Text>(), after = List<Text>()
   for word in reverse line[..at] { before.insert(0, @surviving(word) else break) }
   for word in line[at + 1..] { after.push(@surviving(word) else break) }
@@ -106,18 +113,59 @@ pub spec fn Evidence.attests(self, floor: Floor, text: Text) -> Bool {
   }
 }
 
+// In how many places on this floor the word can be read with no letter guessed.
+pub spec fn Evidence.times_attested(self, floor: Floor, text: Text) -> Int {
+  @times_on(@passages, floor, text)
+}
+
+spec fn Evidence.times_on(self, passages: [Passage], floor: Floor, text: Text) -> Int {
+  passages.sum(passage => if passage.floor == floor { @times_in(passage.lines, text) } else { 0 })
+}
+
+spec fn Evidence.times_in(self, lines: [List<Word>], text: Text) -> Int {
+  lines.sum(line => line.count(word => @spells(word, text)))
+}
+
 pub data Sighting { floor: Floor, word: Text, context: Context }
+
+spec fn times_seen(sightings: [Sighting], floor: Floor, text: Text) -> Int {
+  sightings.count(sighting => sighting.floor == floor and sighting.word == text)
+}
 
 // Every word that survives whole.
 pub fn Evidence.sightings(self) -> List<Sighting> {
   claim every sighting in result { @attests(sighting.floor, sighting.word) }
+  claim every floor: Floor, text: Text {
+    times_seen(result, floor, text) == @times_attested(floor, text)
+  }
 
   var found = List<Sighting>()
-  for passage in @passages {
-    for line in passage.lines {
+  for passage_at, passage in @passages {
+    invariant every floor: Floor, text: Text {
+      times_seen(found, floor, text) == @times_on(@passages[..passage_at], floor, text)
+    }
+
+    for line_at, line in passage.lines {
+      invariant every floor: Floor, text: Text {
+        times_seen(found, floor, text)
+          == @times_on(@passages[..passage_at], floor, text)
+            + if passage.floor == floor { @times_in(passage.lines[..line_at], text) } else { 0 }
+      }
+
+      spec earlier = found
       for at, word in line {
-        text = @surviving(word) else continue
-        found.push(Sighting { floor: passage.floor, word: text, context: @context_in(line, at) })
+        invariant every floor: Floor, text: Text {
+          times_seen(found, floor, text)
+            == times_seen(earlier, floor, text)
+              + if passage.floor == floor {
+                line[..at].count(each => @spells(each, text))
+              } else {
+                0
+              }
+        }
+
+        letters = @surviving(word) else continue
+        found.push(Sighting { floor: passage.floor, word: letters, context: @context_in(line, at) })
       }
     }
   }
