@@ -68,7 +68,16 @@ pub fn stock_phrases(evidence: Evidence, id: GapId) -> List<Parallel> {
 // All that can be said for one reading.
 pub data Case { reading: Restoration, parallels: List<Parallel> }
 
-pub fn Case.weight(self) -> Int { @parallels.sum(parallel => 1 + parallel.words_shared()) }
+pub fn Case.weight(self) -> Int {
+  claim result == @points()
+
+  @parallels.sum(parallel => 1 + parallel.words_shared())
+}
+
+// A point for each place, and another for each neighbor that it shares with the gap.
+pub spec fn Case.points(self) -> Int {
+  @parallels.size + @parallels.sum(place => place.shared.before.size + place.shared.after.size)
+}
 
 // Every parallel is the reading's own word, surviving whole on the floor that's cited.
 pub spec fn is_founded(case: Case, evidence: Evidence) -> Bool {
@@ -100,6 +109,18 @@ pub fn cases(evidence: Evidence, id: GapId) -> List<Case> {
     evidence.open_gap(id) == case.reading.gap and is_founded(case, evidence)
   }
 
+  claim every case in result { is_complete(case, evidence) }
+  claim every i in 0..result.size, j in i..result.size { result[i].points() >= result[j].points() }
+
+  // None that fits is left out.
+  claim if evidence.open_gap(id) is some(gap) {
+    every known in evidence.damage_at(id).question.readings() {
+      if gap.fit(known.word) is some(fitted) {
+        any case in result { case.reading == fitted }
+      }
+    }
+  }
+
   gap = evidence.open_gap(id) else return []
   var found = List<Case>()
   for reading in evidence.damage_at(id).question.readings() {
@@ -109,9 +130,21 @@ pub fn cases(evidence: Evidence, id: GapId) -> List<Case> {
   found.sorted_by(case => -case.weight())
 }
 
+spec fn outweighs_the_rest(all: [Case], at: Int) -> Bool {
+  0 <= at < all.size
+    and every other, rival in all { other == at or rival.points() < all[at].points() }
+}
+
 // The reading that she'd put her name to. She won't choose between equals.
 pub fn conviction(evidence: Evidence, id: GapId) -> Restoration? {
   claim if result is some(reading) { evidence.open_gap(id) == reading.gap }
+  claim if cases(evidence, id) returns all {
+    if result is some(reading) {
+      any at, case in all { case.reading == reading and outweighs_the_rest(all, at) }
+    } else {
+      every at in 0..all.size { not outweighs_the_rest(all, at) }
+    }
+  }
 
   ranked = cases(evidence, id)
   best = try ranked.first()
