@@ -1,9 +1,11 @@
 // One sitting of the game: a line comes in, and a reply goes out.
+part impartial
+
 import ./command { Command }
 import ./ending
 import ./floors { Floor, GapId }
 import ./game { Game, NotOpen }
-import ./gap { Entry, Objection }
+import ./gap { Entry, Objection, Restoration }
 import ./page { Page }
 import ./report
 import ./talk
@@ -82,19 +84,30 @@ fn Session.brush(edit self, edit page: Page, floor: Floor) {
   page.say(view.calendar(@game.dig))
 }
 
+// Has her test the entry and argue over it. Returns what's pencilled in, or none if she refuses.
+fn Session.propose(edit self, edit page: Page, id: GapId, entry: Entry) -> Restoration? {
+  gap = @game.unpublished_gap(id)
+  letters = gap.letters_meant(entry) else {
+    page.say(talk.contradiction(gap))
+    return none
+  }
+
+  draft = @game.restore(id, letters) catch Objection(objection) {
+    page.say(talk.refusal(gap, letters, objection))
+    return none
+  }
+
+  talk.review(edit page, @game.dig.evidence, id, draft)
+  draft
+}
+
 fn Session.restore(edit self, edit page: Page, id: GapId, entry: Entry) {
   // A whole word is pencilled in as it was typed, or else the pencil stays as it was.
   claim if entry.is_whole_word {
     @game.drafts.get(id)?.word() == entry.text or identical(@game.drafts, old @game.drafts)
   }
 
-  gap = @game.unpublished_gap(id)
-  letters = gap.letters_meant(entry) else return page.say(talk.contradiction(gap))
-  draft = @game.restore(id, letters) catch Objection(objection) {
-    return page.say(talk.refusal(gap, letters, objection))
-  }
-
-  talk.review(edit page, @game.dig.evidence, id, draft)
+  draft = @propose(edit page, id, entry) else return
   echoes = @game.also_guessed_at(draft.word(), id)
   if not echoes.is_empty() { page.say(talk.no_help_from(echoes)) }
   page.say("{draft.text()} is pencilled in. 'publish {id.label()}' would put it in print.")
