@@ -107,6 +107,19 @@ fn refitted(drafts: Map<GapId, Restoration>, evidence: Evidence) -> Map<GapId, R
 pub data Winter { hers: List<Article>, finds: List<Find> }
 
 pub fn Game.winter(edit self) -> Winter {
+  // She prints just what the evidence had convinced her of before the sieving.
+  claim @journal.articles == old @journal.articles + result.hers
+  claim every article in result.hers {
+    article.author == :colleague
+      and colleague.conviction(old @dig.evidence, article.id) == article.reading
+  }
+
+  claim every id, _ in old @dig.evidence.damage {
+    if colleague.conviction(old @dig.evidence, id) is not none {
+      @journal.article(:colleague, id) is not none
+    }
+  }
+
   hers = colleague_articles(@dig.evidence, @journal)
 
   // allow(slow-guard): the journal has at most two articles for each gap.
