@@ -45,6 +45,11 @@ pub fn Gap.restore(self, letters: Str) -> Restoration {
   Restoration { gap: self, letters }
 }
 
+// The word has the surviving letters in their places, and at least one letter more.
+pub spec fn Gap.agrees_with(self, word: Str) -> Bool {
+  word.starts_with(@head) and word.ends_with(@tail) and word.size > @head.size + @tail.size
+}
+
 // Returns the letters that the hole would need for the word to stand here, or none if the word
 // disagrees with the surviving letters or leaves nothing for the hole.
 pub fn Gap.missing_from(self, word: Str) -> Str? {

@@ -18,12 +18,7 @@ pub fn verdict(word: Str, remains: Remains) -> Verdict {
   claim if remains is :mended(found) { (result == :embarrassed) == (found != word) }
 
   // Until the word is whole, a reading stands for as long as it agrees with both of its ends.
-  claim if remains is :broken(gap) {
-    (result == :standing)
-      == (word.starts_with(gap.head)
-        and word.ends_with(gap.tail)
-        and word.size > gap.head.size + gap.tail.size)
-  }
+  claim if remains is :broken(gap) { (result == :standing) == gap.agrees_with(word) }
 
   match remains {
     :mended(found) => if found == word { :confirmed } else { :embarrassed }
@@ -39,7 +34,20 @@ pub fn Article.verdict(self, evidence: Evidence) -> Verdict {
 // come, if one is right.
 pub fn Article.stake(self) -> Int { @reading.letters.size }
 
+// The points that the article has won or lost, going by the letters that have been found.
+pub spec fn Article.earned(self, evidence: Evidence) -> Int {
+  damage = evidence.damage.get(@id) else return 0
+  word = @reading.gap.head + @reading.letters + @reading.gap.tail
+  bracketed = @reading.letters.size
+  match damage.remains {
+    :mended(found) => if found == word { bracketed } else { -bracketed }
+    :broken(gap) => if gap.agrees_with(word) { 0 } else { -bracketed }
+  }
+}
+
 pub fn Article.credit(self, evidence: Evidence) -> Int {
+  claim result == @earned(evidence)
+
   match @verdict(evidence) {
     :standing => 0
     :confirmed => @stake()
@@ -64,11 +72,19 @@ pub fn Journal.print(edit self, article: Article) {
 }
 
 pub fn Journal.reputation(self, author: Author, evidence: Evidence) -> Int {
+  claim result
+    == @articles.sum(article => if article.author == author { article.earned(evidence) } else { 0 })
+
   @articles.filter(article => article.author == author).sum(article => article.credit(evidence))
 }
 
 // The points that ride on readings which the fragments haven't yet decided.
 pub fn Journal.at_stake(self, author: Author, evidence: Evidence) -> Int {
+  claim result == @articles.sum(article => {
+    is_undecided = article.author == author and article.earned(evidence) == 0
+    if is_undecided { article.reading.letters.size } else { 0 }
+  })
+
   @articles
     .filter(article => article.author == author and article.verdict(evidence) == :standing)
     .sum(article => article.stake())
