@@ -47,6 +47,10 @@ pub fn Game.restore(edit self, id: GapId, letters: Str) -> Restoration {
   claim identical(@dig, old @dig)
   claim if fails { identical(self, old self) }
   claim if succeeds { result.letters == letters and @drafts.get(id) == result }
+  claim succeeds
+    == (@dig.evidence.open_gap(id) is some(gap)
+      and gap.admits(letters)
+      and @journal.article(:player, id) is none)
 
   draft = @unpublished_gap(id).restore(letters)
   @drafts[id] = draft

@@ -27,13 +27,16 @@ fn is_explained(stroke: Stroke, letters: Str) -> Bool {
 
 fn Gap.is_too_wide(self, letters: Str) -> Bool { width(letters) - leeway > @space }
 
+pub spec fn Gap.admits(self, letters: Str) -> Bool {
+  letters.size > 0
+    and is_lettering(letters)
+    and @space - 1 <= width(letters) <= @space + 1
+    and every stroke in @strokes { is_explained(stroke, letters) }
+}
+
 pub fn Gap.restore(self, letters: Str) -> Restoration {
   claim if succeeds { result.gap == self and result.letters == letters }
-  claim succeeds
-    == (letters.size > 0
-      and is_lettering(letters)
-      and @space - 1 <= width(letters) <= @space + 1
-      and every stroke in @strokes { is_explained(stroke, letters) })
+  claim succeeds == @admits(letters)
 
   if letters.is_empty() or not is_lettering(letters) { fail Objection.not_letters }
   if @is_too_wide(letters) { fail Objection.too_wide }
@@ -50,6 +53,10 @@ pub spec fn Gap.agrees_with(self, word: Str) -> Bool {
   word.starts_with(@head) and word.ends_with(@tail) and word.size > @head.size + @tail.size
 }
 
+pub spec fn Gap.admits_word(self, word: Str) -> Bool {
+  @agrees_with(word) and @admits(word[@head.size..word.size - @tail.size])
+}
+
 // Returns the letters that the hole would need for the word to stand here, or none if the word
 // disagrees with the surviving letters or leaves nothing for the hole.
 pub fn Gap.missing_from(self, word: Str) -> Str? {
@@ -63,6 +70,7 @@ pub fn Gap.missing_from(self, word: Str) -> Str? {
 // Tests a whole word, surviving letters and all.
 pub fn Gap.fit(self, word: Str) -> Restoration? {
   claim if result is some(fitted) { fitted.gap == self and fitted.word() == word }
+  claim (result is not none) == @admits_word(word)
 
   missing = try @missing_from(word)
   @restore(missing) catch _ { none }

@@ -6,6 +6,7 @@ import ./ending
 import ./floors { Floor, GapId }
 import ./game { Game, NotOpen }
 import ./gap { Entry, Objection, Restoration }
+import ./letters { is_lettering }
 import ./page { Page }
 import ./report
 import ./talk
@@ -105,6 +106,14 @@ fn Session.restore(edit self, edit page: Page, id: GapId, entry: Entry) {
   // A whole word is pencilled in as it was typed, or else the pencil stays as it was.
   claim if entry.is_whole_word {
     @game.drafts.get(id)?.word() == entry.text or identical(@game.drafts, old @game.drafts)
+  }
+
+  // A word of capitals that fits is never turned away, unless the player is already in print there.
+  claim if @game.dig.evidence.open_gap(id) is some(gap)
+      and is_lettering(entry.text)
+      and gap.admits_word(entry.text) {
+    @game.journal.article(:player, id) is not none
+      or (succeeds and @game.drafts.get(id)?.word() == entry.text)
   }
 
   draft = @propose(edit page, id, entry) else return
