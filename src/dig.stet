@@ -84,6 +84,12 @@ pub fn Dig.brush(edit self, floor: Floor) -> Part {
 
 // The first fragment of a word has a third of its letters, and joins either edge.
 fn first_fragment(seed: Int, id: GapId, missing: Str) -> Fragment {
+  claim result.letters.size <= missing.size / 3
+  claim match result.side {
+    :left => missing.starts_with(result.letters)
+    :right => missing.ends_with(result.letters)
+  }
+
   var rng = random.stream(seed, id.floor.number() * 256 + Int(id.letter))
   size = missing.size / 3
   if rng.chance(0.5) {
@@ -96,8 +102,15 @@ fn first_fragment(seed: Int, id: GapId, missing: Str) -> Fragment {
 // The letters that turned up for a gap. They join one edge, or with no `side` they fill the hole.
 pub data Find { id: GapId, letters: Text, side: Side? }
 
+spec fn is_true_to(seed: Int, damage: Damage) -> Bool {
+  damage.remains.bears_out(buried.true_word(seed, damage.question))
+}
+
 fn sieve(seed: Int, id: GapId, damage: Damage, is_last: Bool) -> (Find, Remains)? {
   claim if result is some((_, remains)) { remains.keeps_letters_of(damage.remains) }
+  claim if result is some((_, remains)) and is_true_to(seed, damage) {
+    remains.bears_out(buried.true_word(seed, damage.question))
+  }
 
   :broken(gap) = damage.remains else return none
   word = buried.true_word(seed, damage.question)
@@ -119,6 +132,12 @@ pub fn Dig.winter(edit self) -> List<Find> {
   claim @evidence.passages == old @evidence.passages
   claim every id, damage in old @evidence.damage {
     @evidence.damage.get(id) is some(now) and now.remains.keeps_letters_of(damage.remains)
+  }
+
+  // If the word that was really there fitted its gap, it still does, or the fragments spell it.
+  claim every id, damage in old @evidence.damage {
+    @evidence.damage.get(id) is some(now)
+      and if is_true_to(@seed, damage) { is_true_to(@seed, now) }
   }
 
   is_last = @season == seasons

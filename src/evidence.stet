@@ -21,6 +21,14 @@ pub spec fn Remains.keeps_letters_of(self, earlier: Remains) -> Bool {
   }
 }
 
+// The word is the one that the fragments spell, or else it would be accepted in the gap.
+pub spec fn Remains.bears_out(self, word: Str) -> Bool {
+  match self {
+    :broken(gap) => gap.admits_word(word)
+    :mended(found) => found == word
+  }
+}
+
 pub data Damage { question: Question, remains: Remains }
 
 pub data Evidence { passages: List<Passage> = [], damage: Map<GapId, Damage> = Map() }

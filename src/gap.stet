@@ -1,5 +1,5 @@
 // A hole in a word, and the test that a restoration has to pass to fill it.
-import ./letters { Side, Stroke, is_lettering, width }
+import ./letters { Side, Stroke, is_lettering, width, widths_add_up }
 
 // `head` and `tail` are the word's surviving letters on each side of the hole. `space` is the
 // hole's width in stones, counting the letters that the strokes at its edges belong to.
@@ -119,6 +119,21 @@ pub data Fragment { side: Side, letters: Text }
 pub fn Gap.joined(self, fragment: Fragment) -> Gap {
   claim result.head.starts_with(@head) and result.tail.ends_with(@tail)
   claim result.space + width(fragment.letters) == @space
+
+  // A word that fitted still does, unless the fragment contradicts it or leaves none of it to
+  // restore.
+  claim every word: Text {
+    if @admits_word(word) and result.agrees_with(word) { result.admits_word(word) }
+  } by {
+    spec before = word[@head.size..word.size - @tail.size]
+    spec after = word[result.head.size..word.size - result.tail.size]
+    match fragment.side {
+      :left => widths_add_up(before, fragment.letters, after)
+      :right => widths_add_up(before, after, fragment.letters)
+    }
+
+    prove is_lettering(after)
+  }
 
   space = @space - width(fragment.letters)
   strokes = @strokes.filter(stroke => stroke.side != fragment.side)

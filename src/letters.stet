@@ -17,6 +17,11 @@ pub table letter_width(letter: u8) -> Int {
 
 pub fn width(text: Str) -> Int { text.bytes.sum(letter => letter_width(letter)) }
 
+pub proof fn widths_add_up(whole: Str, first: Str, second: Str) {
+  require whole.bytes == first.bytes + second.bytes
+  claim width(whole) == width(first) + width(second)
+}
+
 pub const height = 5
 
 // A letter's rows from the top down, with # for a dark stone.
