@@ -59,6 +59,10 @@ pub fn Evidence.open_gap(self, id: GapId) -> Gap? {
 
 // The uncovered gaps, mended or not, in the order of the site plan.
 pub fn Evidence.gap_ids(self) -> List<GapId> {
+  claim every j in 0..result.size, i in 0..j { result[i] != result[j] } by {
+    permutation_distinct(@damage.keys(), result, id => id)
+  }
+
   @damage.keys().sorted_by(id => (id.floor.number(), Int(id.letter)))
 }
 

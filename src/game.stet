@@ -13,6 +13,8 @@ pub type Game {
 }
   // Each pencilled restoration has passed the test of its own gap, as that gap is now.
   claim every id, draft in @drafts { @dig.evidence.open_gap(id) == draft.gap }
+  // Nothing is in pencil where the player is already in print.
+  claim every id, _ in @drafts { @journal.article(:player, id) is none }
   // No move alters a surviving letter.
   claim every method { @dig.evidence.keeps_letters_of(old @dig.evidence) }
   // What's in print stays as it was printed.
@@ -82,12 +84,15 @@ pub fn Game.publish(edit self, id: GapId) -> Article? {
     == old @journal.articles + if result is some(article) { [article] } else { [] }
 
   article = Article { author: :player, id, reading: try @drafts.swap_remove(id) }
-  @journal.print(article)  // allow(slow-guard): the journal has at most two articles for each gap.
+  @journal.print(article)
   article
 }
 
 // She prints whatever she's convinced of and hasn't printed yet.
 fn colleague_articles(evidence: Evidence, printed: Journal) -> List<Article> {
+  claim every article in result { printed.article(article.author, article.id) is none }
+  claim every j in 0..result.size, i in 0..j { result[i].id != result[j].id }
+
   evidence.gap_ids().filter_map(id => {
     if printed.article(:colleague, id) is not none { return none }
     Article { author: :colleague, id, reading: try colleague.conviction(evidence, id) }
@@ -97,6 +102,7 @@ fn colleague_articles(evidence: Evidence, printed: Journal) -> List<Article> {
 // Keeps the drafts that agree with the new letters, with their brackets drawn in to match.
 fn refitted(drafts: Map<GapId, Restoration>, evidence: Evidence) -> Map<GapId, Restoration> {
   claim every id, draft in result { evidence.open_gap(id) == draft.gap }
+  claim every id, draft in result { drafts.get(id)?.word() == draft.word() }
 
   var kept = Map<GapId, Restoration>()
   for id, draft in drafts {
@@ -126,8 +132,11 @@ pub fn Game.winter(edit self) -> Winter {
 
   hers = colleague_articles(@dig.evidence, @journal)
 
-  // allow(slow-guard): the journal has at most two articles for each gap.
-  for article in hers { @journal.print(article) }
+  for at, article in hers {
+    invariant @journal.articles == old @journal.articles + hers[..at]
+
+    @journal.print(article)
+  }
 
   finds = @dig.winter()
   @drafts = refitted(@drafts, @dig.evidence)

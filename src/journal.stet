@@ -56,6 +56,10 @@ pub fn Article.credit(self, evidence: Evidence) -> Int {
 }
 
 pub type Journal { pub readonly articles: List<Article> = [] }
+  // An author has at most one article on each gap.
+  claim every j in 0..@articles.size, i in 0..j {
+    @articles[i].author != @articles[j].author or @articles[i].id != @articles[j].id
+  }
 
 pub fn Journal.new() -> Journal { Journal {} }
 
@@ -65,7 +69,7 @@ pub fn Journal.article(self, author: Author, id: GapId) -> Article? {
 
 // An author gets one article on each gap, and can't take it back.
 pub fn Journal.print(edit self, article: Article) {
-  require @article(article.author, article.id) is none
+  proved require @article(article.author, article.id) is none
   claim @articles == old @articles + [article]
 
   @articles.push(article)
