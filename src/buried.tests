@@ -46,3 +46,13 @@ test "a season's evidence needs no more than two of its three borders" {
   places = Question.all.flat_map(question => places_marked(question, ["=", "*"]))
   expect places.count(((floor, part)) => floor.season == season and part == :border) <= 2
 }
+
+// If two readings shared a clue, a town could have a gap that can only be guessed.
+test "a clue tells its question's readings apart, and names none of them" {
+  question = each(Question.all.filter(question => not places_marked(question, ["*"]).is_empty()))
+  clues = List.filled_by(readings_per_question, choice => copy clue(question, choice))
+  expect Set.of(clues).size == readings_per_question
+  for reading in question.readings() {
+    expect clues.all(line => not line.words().has(reading.word))
+  }
+}

@@ -21,6 +21,12 @@ test "a floor can be read only once it's been brushed" {
   expect play(["brush 1", "brush 1", "look 1"]).contains("WE OFFER BREAD")
 }
 
+test "each example in the help is a command" {
+  (example, purpose) = each(commands)
+  expect play([each("help", "?")]).contains("{example} {purpose}")
+  expect command.parse(example) succeeds
+}
+
 test "the map shows how far each floor has got" {
   map = play(["brush 1", "brush 1", "brush 2", "map"])
   expect map.contains("Season 1 of 3, with 2 days")
@@ -37,6 +43,7 @@ test "an accepted word appears on the floor in brackets, until it's erased" {
   expect play(["brush 1", "1a hermes"]).contains("[HERMES] needs 26 stones, and the gap has 25.")
   expect play(["brush 1", "1a hermes", "look 1"]).contains("THANKS BE TO [HERMES]")
   expect play(["brush 1", "1a hermes", "erase 1a", "look 1"]).contains("THANKS BE TO [..1a..]")
+  expect play(["brush 1", "erase 1a"]) == "Nothing is pencilled there."
 }
 
 test "a refused word is explained, and leaves no mark" {
@@ -110,6 +117,13 @@ test "asked about a gap, she tests each stock phrase against it" {
   reply = play(["brush 1", "brush 2", "brush 2", "ask 1a"])
   expect reply.contains("(floor 2): it would fit here") and reply.contains("I would print")
   expect reply.contains("THANKS BE TO FORTUNE (floor 2): too wide for this gap")
+}
+
+test "a stock phrase can also be too narrow, or ruled out by a fragment" {
+  expect play(["winter", "winter", "brush 7", "brush 7", "ask 7b"])
+    .contains("GO WITH THE GODS (floor 7): too narrow for this gap")
+  expect play(["brush 1", "brush 2", "brush 2", "winter", "ask 1a"])
+    .contains("THANKS BE TO FORTUNE (floor 2): the surviving letters rule it out here")
 }
 
 test "the same guess in two gaps supports neither" {
