@@ -59,9 +59,7 @@ pub fn Evidence.open_gap(self, id: GapId) -> Gap? {
 
 // The uncovered gaps, mended or not, in the order of the site plan.
 pub fn Evidence.gap_ids(self) -> List<GapId> {
-  claim every j in 0..result.size, i in 0..j { result[i] != result[j] } by {
-    permutation_distinct(@damage.keys(), result, id => id)
-  }
+  claim every j in 0..result.size, i in 0..j { result[i] != result[j] }
 
   @damage.keys().sorted_by(id => (id.floor.number(), Int(id.letter)))
 }
@@ -153,10 +151,6 @@ pub fn Evidence.sightings(self) -> List<Sighting> {
 
   var found = List<Sighting>()
   for passage_at, passage in @passages {
-    invariant every floor: Floor, text: Text {
-      times_seen(found, floor, text) == @times_on(@passages[..passage_at], floor, text)
-    }
-
     for line_at, line in passage.lines {
       invariant every floor: Floor, text: Text {
         times_seen(found, floor, text)

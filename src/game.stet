@@ -132,11 +132,7 @@ pub fn Game.winter(edit self) -> Winter {
 
   hers = colleague_articles(@dig.evidence, @journal)
 
-  for at, article in hers {
-    invariant @journal.articles == old @journal.articles + hers[..at]
-
-    @journal.print(article)
-  }
+  for article in hers { @journal.print(article) }
 
   finds = @dig.winter()
   @drafts = refitted(@drafts, @dig.evidence)

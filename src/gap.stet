@@ -131,8 +131,6 @@ pub fn Gap.joined(self, fragment: Fragment) -> Gap {
       :left => widths_add_up(before, fragment.letters, after)
       :right => widths_add_up(before, after, fragment.letters)
     }
-
-    prove is_lettering(after)
   }
 
   space = @space - width(fragment.letters)
