@@ -41,30 +41,66 @@ it's contradicted. Waiting for fragments is safer, but leaves fewer letters to w
 src/buried.stet has the floors' text and clues, so it spoils the game.
 
 ## What's proved
+The proofs cover the moves that finish. That no move crashes the game is only tested.
+
+**The floors**
 - No move changes a passage that's been uncovered, or a letter that survives in a damaged word.
-- A restoration is accepted exactly when it's made of capitals, is within one stone of the gap's
-  width and suits the strokes. A word in pencil still passes that test after fragments have come.
-  The table of letter widths, and which letters suit a stroke, are only tested.
 - A restoration is written as the surviving letters with the restored ones between them in brackets.
+- In the drawing of a floor, a whole word is written as it survives. A damaged one begins and ends
+  with its own surviving letters, with brackets between them, and your pencilled letters go inside.
+  Putting those words on the screen, and the brackets on the other screens, are only tested.
+
+**Restoring**
+- A restoration is accepted exactly when it's made of capitals, is within one stone of the gap's
+  width and suits the strokes, in an open gap where you aren't yet in print. A word in pencil still
+  passes that test after fragments have come. The table of letter widths, and which letters suit a
+  stroke, are only tested.
+- A word that keeps the surviving letters and passes that test is pencilled in, as that very word.
 - Once your brackets have been read as giving a whole word, as in `he[cate]`, that very word is
   pencilled in, or else what's in pencil stays as it was. Reading the brackets is only tested.
-- Restoring, erasing and publishing leave the evidence as it was. Every parallel that Dr. Quarrie
-  finds is a word that survives whole on the floor that she names.
-- Nothing in print is changed or withdrawn. A word is judged confirmed exactly when the mended word
-  is the same, and embarrassed exactly when it disagrees with the letters found.
+- If the word that was really there fits its gap before a winter, then afterward it still fits, or
+  the fragments spell it. That it fits when the gap is first uncovered is only tested.
 
-The build also refuses any code but the dig's that reads the buried text or the true words.
+**Dr. Quarrie**
+- Restoring, erasing and publishing leave the evidence as it was.
+- In two games with the same evidence, uncovered in the same order, she gives the same reply to
+  `ask`. She also gives the same refusal, or the same rivals and closing remark, to `restore`. That
+  holds whatever is still buried, and whatever either of you has guessed elsewhere. It leaves out her
+  aside that a guess in another gap is no help, which does depend on the guesses.
+- Her parallels for a word are the places where it survives whole: none is invented or missed, and
+  each has the right floor.
+- She reads a place's neighbors as far as the next gap or the line's end, and counts those that match
+  as far as they do. That she sets the right two places side by side is only tested.
+- She considers each of her readings that fits, and ranks them by a point for each parallel and one
+  for each shared neighbor. She's convinced exactly when one has more points than every other, or is
+  the only one.
+- Each winter she prints only what the evidence had convinced her of before the sieving, and leaves
+  no such gap without an article of hers.
+
+**The journal**
+- Nothing in print is changed or withdrawn, and an author prints at most once on each gap.
+- A word is judged confirmed exactly when the mended word is the same, and embarrassed exactly when
+  it disagrees with the letters found.
+- A reputation is a point for each bracketed letter of that author's confirmed words, less one for
+  each of the embarrassed ones. The letters of the rest are what's at stake.
+
+The build also refuses any code but the dig's that reads the buried text or the true words. Nor may
+Dr. Quarrie's code, or the code that draws a floor or a report, dig in a copy of the site.
 
 ## What's only tested
-- That the screens show a reading outside brackets only if it survives on some floor.
-- That Dr. Quarrie advises and publishes the same whatever you've guessed, that she finds the
-  parallels and their shared words, and how she ranks them.
+- That each word of capitals that a screen shows outside brackets survives in the very place that the
+  screen gives for it, whoever guessed what (src/brackets.tests).
+- That the citations, stock phrases, rivals, remarks and articles on the screen are those of a plain
+  model, which never sees a guess (src/argument.tests).
+- That towns which have yielded the same finds show the same floors, close-ups, replies and articles,
+  although their lost words differ (src/towns.tests).
+- That the journal, the errata and the parting words agree with a score that's kept by hand
+  (src/score.tests).
 - That she never calls a word original if she has a parallel for it, or says that it's the wrong
   kind of word.
-- Whether an entry is taken as the whole word or its missing letters, and which reason she gives for
-  a refusal.
-- That the game is fair: the true word always fits, the fragments spell it, a fresh gap has a rival
-  reading, and each gap's parallel or clue can be uncovered in the season that opens it.
-- The commands, the drawings and the score.
-
-That an author prints at most once on each gap is checked on every call.
+- Whether any other entry is taken as the whole word or its missing letters, and which reason she
+  gives for a refusal.
+- The rest of what makes the game fair: a fresh gap has a rival reading, each reading has a different
+  clue if any has one, and each gap's parallel or clue can be uncovered in the season that opens it.
+  Only a reader can judge whether a clue points to the right word.
+- The commands and the drawings.
