@@ -206,6 +206,11 @@ test "a gap that's in print or mended takes no new word" {
   expect play(["brush 1", each("publish 1a", "publish all")]).contains("nothing in pencil")
 }
 
+test "publishing the wrong gap doesn't deny the word that's in pencil elsewhere" {
+  expect play(["brush 1", "1a hecate", each("publish 1b", "publish 2a")])
+    == "Nothing is pencilled there."
+}
+
 test "winter asks twice if there's something still in pencil" {
   pencilled = ["brush 1", "1a hermes", "winter"]
   expect play(pencilled).starts_with("Still in pencil: 1a.")
