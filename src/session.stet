@@ -122,6 +122,8 @@ fn Session.restore(edit self, edit page: Page, id: GapId, entry: Entry) {
   page.say("{draft.text()} is pencilled in. 'publish {id.label()}' would put it in print.")
 }
 
+const no_draft_there = "Nothing is pencilled there."
+
 fn Session.publish(edit self, edit page: Page, ids: [GapId]) {
   var printed = 0
   for id in ids {
@@ -133,8 +135,11 @@ fn Session.publish(edit self, edit page: Page, ids: [GapId]) {
     printed += 1
   }
 
-  if printed == 0 {
+  if printed > 0 { return }
+  if @game.drafts.is_empty() {
     page.say("There's nothing in pencil to publish. Restore a gap first.")
+  } else {
+    page.say(no_draft_there)
   }
 }
 
@@ -173,8 +178,7 @@ fn Session.obey(edit self, edit page: Page, order: Command) {
     :study(id) => view.draw_gap(edit page, @game, id, @game.gap_at(id))
     :ask(id) => talk.advice(edit page, @game.dig.evidence, id, @game.gap_at(id))
     :restore(id, entry) => @restore(edit page, id, entry)
-    :erase(id) =>
-      page.say(if @game.erase(id) { "Rubbed out." } else { "Nothing is pencilled there." })
+    :erase(id) => page.say(if @game.erase(id) { "Rubbed out." } else { no_draft_there })
     :publish(id) => @publish(edit page, [id])
     :publish_all => @publish(edit page, @game.dig.evidence.gap_ids())
     :journal => report.contents(edit page, @game)
