@@ -218,6 +218,11 @@ test "winter asks twice if there's something still in pencil" {
   expect play(pencilled + ["winter"]).contains("Your pencilled [HERMES] is rubbed out")
 }
 
+test "a mistyped command between two winters doesn't use up the warning" {
+  expect play(["brush 1", "1a hermes", "winter", each("publsh all", "publish al"), "winter"])
+    .starts_with("Still in pencil: 1a.")
+}
+
 test "a published guess is no more a parallel than a pencilled one" {
   reply = play(["brush 2", "brush 3", "2b law", "publish 2b", "3b law"])
   expect reply.contains("Yours [LAW] No parallel") and reply.contains("no use pointing at 2b")
