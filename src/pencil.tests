@@ -1,11 +1,28 @@
 // Keeps a note of what's in pencil as a player could, from what the game announces. Both the game's
 // own pencil and all that it says about it have to agree with those notes.
+import ./command { Mistake }
 import ./floors { Floor, GapId }
-import ./session { Move, Session, Spot, game_of, lines_for, unwrapped }
+import ./session { Move, Session, Spot, example_command, game_of, lines_for, unwrapped }
 
 // Unlike a Move, the others may name any gap on the site, even one that's buried, mended or in
 // print.
-type Step = move(Move) | publish(Spot) | erase(Spot)
+type Step = move(Move) | publish(Spot) | erase(Spot) | winter | winter_after(Aside)
+
+// Something that's typed between two winters.
+type Aside = example(Spot) | mistyped(Spot, Spot) | noise(Text)
+
+// The help has an example of each command. One that's mistyped has lost a character.
+fn Aside.line(self) -> Text {
+  match self {
+    :example(spot) => example_command(spot)
+    :mistyped(spot, place) => {
+      line = example_command(spot)
+      at = place % line.size
+      line[..at] + line[at + 1..]
+    }
+    :noise(text) => "# {text}"
+  }
+}
 
 fn label_at(spot: Spot) -> Text { "{spot / 2 + 1}{if spot % 2 == 0 { "a" } else { "b" }}" }
 
@@ -16,7 +33,7 @@ fn id_of(label: Str) -> GapId {
 fn without_brackets(text: Str) -> Text { text.replace("[", "").replace("]", "") }
 
 // `pencil` has the whole word for each label.
-type Player { session: Session, pencil: Map<Text, Text> = Map() }
+type Player { session: Session, pencil: Map<Text, Text> = Map(), last_reply: Text = "" }
 
 fn Player.note_restoration(edit self, label: Str, reply: Str) {
   (before, some(_)) = reply.cut_text(" is pencilled in.") else return
@@ -40,7 +57,12 @@ fn Player.check_publication(edit self, wanted: Str, reply: Str) {
 }
 
 fn Player.check_winter(edit self, reply: Str) {
-  if reply.starts_with("Still in pencil") { return }
+  // No season ends over a pencilled word unless the very last reply warned of it.
+  warning = "Still in pencil: {@pencil.keys().sorted().join(" ")}."
+  is_warning_due = not @pencil.is_empty() and not @last_reply.starts_with(warning)
+  expect reply.starts_with(warning) == is_warning_due
+  expect reply.contains("Winter.") == not is_warning_due
+  if is_warning_due { return }
 
   before = @pencil.size
   evidence = game_of(@session).dig.evidence
@@ -57,15 +79,17 @@ fn Player.enter(edit self, line: Str) {
   if @session.is_over { return }
   reply = unwrapped(@session.respond(line))
   match line.words().list() {
+    _ if Mistake.all.any(mistake => mistake.advice == reply) => {}
     ["erase", label] => @check_erasure(label, reply)
     ["publish", wanted] => @check_publication(wanted, reply)
     ["winter"] => @check_winter(reply)
-    [label, _] => @note_restoration(label, reply)
+    [label, _] | ["restore", label, _] => @note_restoration(label, reply)
     else => {}
   }
 
   expect Map.of_pairs(game_of(@session).drafts.map((id, draft) => (id.label(), draft.word())))
     == @pencil
+  @last_reply = reply
 }
 
 fn Player.take_step(edit self, step: Step) {
@@ -73,6 +97,8 @@ fn Player.take_step(edit self, step: Step) {
     :move(move) => lines_for(@session, move)
     :publish(spot) => ["publish {label_at(spot)}"]
     :erase(spot) => ["erase {label_at(spot)}"]
+    :winter => ["winter"]
+    :winter_after(aside) => ["winter", aside.line(), "winter"]
   }
 
   for line in lines { @enter(line) }

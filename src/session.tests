@@ -259,6 +259,8 @@ pub type Move =
 
 pub fn game_of(session: Session) -> read Game { session.game }
 
+pub fn example_command(spot: Spot) -> Text { commands[spot % commands.size].0 }
+
 // Returns one of the gaps that have been uncovered, so that few moves are wasted.
 fn Session.pick(self, spot: Spot) -> GapId? {
   ids = @game.dig.evidence.gap_ids()
