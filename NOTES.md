@@ -29,4 +29,4 @@
 - At the end of each season, before the sieving, she publishes on each gap where one reading leads or is the only one left. Like the player, she prints once on a gap.
 - A gap gets a third of its letters, rounded down, in the first winter after it's uncovered, and the rest in the next. The third winter fills every uncovered gap, and ends the game.
 - A stroke survives at a gap's edge only if it leaves at least two of her readings standing.
-- A pencilled word is rubbed out if a fragment contradicts it or fills its gap. So `winter` has to be typed twice in a row while anything is in pencil.
+- A pencilled word is rubbed out if a fragment contradicts it or fills its gap. So `winter` has to be typed twice in a row while anything is in pencil. Any line between the two, even a mistyped one, brings the warning back. A blank line is ignored.

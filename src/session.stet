@@ -37,7 +37,7 @@ const commands = [
 
 pub type Session {
   game: Game,
-  is_warned: Bool = false,  // about drafts that winter would overtake
+  is_warned: Bool = false,  // by the last reply, of drafts that winter would overtake
   pub readonly is_over: Bool = false,
 }
 
@@ -191,7 +191,11 @@ fn Session.obey(edit self, edit page: Page, order: Command) {
 }
 
 pub fn Session.respond(edit self, line: Str) -> Text {
-  order = command.parse(line) catch mistake { return mistake.advice }
+  order = command.parse(line) catch mistake {
+    @is_warned = false
+    return mistake.advice
+  }
+
   if order != :winter { @is_warned = false }
   var page = Page()
   @obey(edit page, order) catch reason { return explain(reason) }
