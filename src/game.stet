@@ -44,9 +44,16 @@ pub fn Game.unpublished_gap(self, id: GapId) -> Gap {
   gap
 }
 
+spec fn Game.keeps_other_drafts_of(self, earlier: Game, id: GapId) -> Bool {
+  every other: GapId {
+    other == id or @drafts.get(other) == earlier.drafts.get(other)
+  }
+}
+
 // Pencils the letters in, in place of any earlier draft.
 pub fn Game.restore(edit self, id: GapId, letters: Str) -> Restoration {
   claim identical(@dig, old @dig)
+  claim @keeps_other_drafts_of(old self, id) and @journal == old @journal
   claim if fails { identical(self, old self) }
   claim if succeeds { result.letters == letters and @drafts.get(id) == result }
   claim succeeds
@@ -72,6 +79,7 @@ pub fn Game.also_guessed_at(self, word: Str, id: GapId) -> List<GapId> {
 // Returns false if there was no draft.
 pub fn Game.erase(edit self, id: GapId) -> Bool {
   claim identical(@dig, old @dig) and not @drafts.has(id)
+  claim @keeps_other_drafts_of(old self, id) and @journal == old @journal
 
   @drafts.swap_remove(id) is not none
 }
@@ -79,7 +87,9 @@ pub fn Game.erase(edit self, id: GapId) -> Bool {
 // Puts a draft into print. Returns none if there's no draft for that gap.
 pub fn Game.publish(edit self, id: GapId) -> Article? {
   claim identical(@dig, old @dig)
+  claim @keeps_other_drafts_of(old self, id)
   claim result?.reading == (old @drafts).get(id)
+  claim if result is some(article) { article.author == :player and article.id == id }
   claim @journal.articles
     == old @journal.articles + if result is some(article) { [article] } else { [] }
 
@@ -103,6 +113,9 @@ fn colleague_articles(evidence: Evidence, printed: Journal) -> List<Article> {
 fn refitted(drafts: Map<GapId, Restoration>, evidence: Evidence) -> Map<GapId, Restoration> {
   claim every id, draft in result { evidence.open_gap(id) == draft.gap }
   claim every id, draft in result { drafts.get(id)?.word() == draft.word() }
+  claim every id, draft in drafts {
+    if evidence.open_gap(id) is some(gap) and gap.admits_word(draft.word()) { result.has(id) }
+  }
 
   var kept = Map<GapId, Restoration>()
   for id, draft in drafts {
@@ -129,6 +142,13 @@ pub fn Game.winter(edit self) -> Winter {
       @journal.article(:colleague, id) is not none
     }
   }
+
+  // A pencilled word that still fits stays in pencil, and no other word appears there.
+  claim every id, draft in old @drafts {
+    if @dig.evidence.open_gap(id) is some(gap) and gap.admits_word(draft.word()) { @drafts.has(id) }
+  }
+
+  claim every id, draft in @drafts { (old @drafts).get(id)?.word() == draft.word() }
 
   hers = colleague_articles(@dig.evidence, @journal)
 
