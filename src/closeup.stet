@@ -50,3 +50,8 @@ test "the hole is drawn to scale, with its stroke" {
     "##   #     ### ::::::     # ",
   ]
 }
+
+test "a stroke at the left edge is drawn there" {
+  gap = Gap { space: 4, strokes: [letters.stroke_of('O', :left)] }
+  expect rows([], gap, []) == [" :: ", "#:: ", "#:: ", "#:: ", " :: "]
+}

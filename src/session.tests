@@ -57,6 +57,12 @@ test "a refused word is explained, and leaves no mark" {
   expect play(["brush 1", "1a {typed}", "look 1"]) == play(["brush 1", "look 1"])
 }
 
+test "she says whether an accepted word is tight, loose or exact" {
+  expect play(["brush 1", "1a hermes"]).contains("needs 26 stones, and the gap has 25. A squeeze")
+  expect play(["brush 1", "1a hecate"]).contains("24 stones, and the gap has 25. A little loose")
+  expect play(["brush 1", "1a nereus"]).contains("needs 25 stones, and the gap has 25. Exact")
+}
+
 test "only an uncovered gap can be studied" {
   expect play(["brush 1", "1a"]).contains("Gap 1a is 25 stones wide")
   expect play(["brush 1", each("study 2a", "study 1c", "2a pearls")])
@@ -124,6 +130,11 @@ test "a stock phrase can also be too narrow, or ruled out by a fragment" {
     .contains("GO WITH THE GODS (floor 7): too narrow for this gap")
   expect play(["brush 1", "brush 2", "brush 2", "winter", "ask 1a"])
     .contains("THANKS BE TO FORTUNE (floor 2): the surviving letters rule it out here")
+}
+
+test "a stock phrase of the right width can be ruled out by the stroke" {
+  expect play(["winter", "brush 4", "brush 5", "ask 5a"])
+    .contains("TITUS MADE THIS (floor 4): it has the width, but not the stroke")
 }
 
 test "the same guess in two gaps supports neither" {
@@ -226,6 +237,14 @@ test "a mistyped command between two winters doesn't use up the warning" {
 test "a published guess is no more a parallel than a pencilled one" {
   reply = play(["brush 2", "brush 3", "2b law", "publish 2b", "3b law"])
   expect reply.contains("Yours [LAW] No parallel") and reply.contains("no use pointing at 2b")
+}
+
+// In town 7 she prints [LOT] for 2b in the first winter, and the second mends it.
+test "she warns against a guess only if it's in another gap that's still open" {
+  first_year = ["brush 1", "brush 2", "winter"]
+  expect not play(first_year + ["2b lot"], town: 7).contains("no use pointing")
+  expect play(first_year + ["brush 3", "3b lot"], town: 7).contains("no use pointing at 2b.")
+  expect not play(first_year + ["winter", "brush 3", "3b lot"], town: 7).contains("no use pointing")
 }
 
 test "the last winter tells the town's history, and what was wrongly printed" {
@@ -422,6 +441,25 @@ test "what she says of an accepted word is true of the floors and of her files" 
     expect reply.contains("original") == (not is_hers and not has_parallel)
     expect reply.contains("It has a parallel, I grant you.") == (not is_hers and has_parallel)
     expect reply.count("She has no history on file for this word.") == if is_hers { 0 } else { 1 }
+  }
+}
+
+// Her readings all have the width, so only the stroke can refuse one in a fresh gap.
+test "the letters that a close-up allows at one end are the ones that she accepts there" (
+  seed: Int,
+  spot: Spot,
+) {
+  floor = Floor.all[spot / 2]
+  id = GapId { floor, letter: Char(u8('a' + spot % 2)) }
+  var session =
+    after_moves(seed, List.filled(floor.season - 1, Move.winter) + [Move.brush(spot / 2)])
+  closeup = unwrapped(session.respond("study {id.label()}"))
+  allowed = closeup.cut_text(" lost letter ").1
+  for reading in session.game.dig.evidence.damage_at(id).question.readings() {
+    word = reading.word
+    letter = if closeup.contains("the first lost") { word[0] } else { word[word.size - 1] }
+    is_allowed = if allowed is some(listed) { listed.has(letter) } else { true }
+    expect session.respond("{id.label()} {word}").contains("is pencilled in") == is_allowed
   }
 }
 
