@@ -1,6 +1,7 @@
 # Notes
 
 ## Open questions
+- Should a short word be taken for the missing letters when it begins or ends with the surviving ones? With HE[...] on the floor, `1a hera` is too narrow as a whole word, so it's pencilled in as HE[HERA], over any earlier word. She could refuse it as HE[RA] instead, but then missing letters that repeat the surviving ones would have to be typed as a whole word. `1a zeus` would still give HE[ZEUS], since she can't tell a word from loose letters.
 - Which letters are outside brackets that don't pair up? Here a `[` that's never closed runs to the end, so `[cate` is `[cate]`. A `]` that was never opened encloses nothing, so `cate]` is a whole word.
 
 ## Rules that must always hold

@@ -33,7 +33,8 @@ It reads and prints whole lines. A game is one sitting, and nothing is saved.
 
 Once fragments have left HE[...], you can type the whole word or just its missing letters: `hecate`
 or `cate`. With letters outside brackets, as in `he[cate]`, it's always the whole word. A word has
-to keep the letters that survive.
+to keep the letters that survive. A short word may be taken for the missing letters, so that `hera`
+gives HE[HERA]: read what's pencilled in before you publish it.
 
 Each letter that you publish in brackets wins a point if the word is confirmed, and loses one if
 it's contradicted. Waiting for fragments is safer, but leaves fewer letters to win.
@@ -58,6 +59,8 @@ The proofs cover the moves that finish. That no move crashes the game is only te
 - A word that keeps the surviving letters and passes that test is pencilled in, as that very word.
 - Once your brackets have been read as giving a whole word, as in `he[cate]`, that very word is
   pencilled in, or else what's in pencil stays as it was. Reading the brackets is only tested.
+- Restoring, erasing or publishing one gap leaves what's in pencil elsewhere as it was. A winter rubs
+  out no word that still fits.
 - If the word that was really there fits its gap before a winter, then afterward it still fits, or
   the fragments spell it. That it fits when the gap is first uncovered is only tested.
 
@@ -96,6 +99,9 @@ Dr. Quarrie's code, or the code that draws a floor or a report, dig in a copy of
   although their lost words differ (src/towns.tests).
 - That the journal, the errata and the parting words agree with a score that's kept by hand
   (src/score.tests).
+- That `publish` and `erase` act on the gap that you named, that what the game says of the pencil is
+  true, and that `winter` warns you first (src/pencil.tests).
+- That fragments do turn up each winter, and that the last one fills every uncovered gap.
 - That she never calls a word original if she has a parallel for it, or says that it's the wrong
   kind of word.
 - Whether any other entry is taken as the whole word or its missing letters, and which reason she
