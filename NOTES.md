@@ -1,8 +1,7 @@
 # Notes
 
 ## Open questions
-- Should a short word be taken for the missing letters when it begins or ends with the surviving ones? With HE[...] on the floor, `1a hera` is too narrow as a whole word, so it's pencilled in as HE[HERA], over any earlier word. She could refuse it as HE[RA] instead, but then missing letters that repeat the surviving ones would have to be typed as a whole word. `1a zeus` would still give HE[ZEUS], since she can't tell a word from loose letters.
-- Which letters are outside brackets that don't pair up? Here a `[` that's never closed runs to the end, so `[cate` is `[cate]`. A `]` that was never opened encloses nothing, so `cate]` is a whole word.
+- May a winter name one gap's clue while my footnote on another, unmended gap cites that same line? Here it does, since the clue is named whether or not I cited it. The game says nothing about that footnote, but a player who supposes that no line is the clue to two gaps can work out that it will lose.
 
 ## Rules that must always hold
 1. A letter that survives is never altered, by me, by my colleague or by a later find.
@@ -13,6 +12,9 @@
 6. The game is fair: the word that was really there is always accepted, and the evidence for it can be uncovered before any fragment gives it away.
 7. My colleague never calls a word original if she has a parallel for it, and never says that my word is the wrong kind of word.
 8. If I type brackets with a letter outside them, what's pencilled in is the very word that I typed, or nothing.
+9. Until a gap is mended, nothing in the game tells me whether my footnote is its clue.
+10. A published footnote never changes, and wins only if its word is confirmed and its line is that gap's clue.
+11. Footnotes aren't evidence: my colleague argues and publishes just as she would without them.
 
 ## Other rules
 - For now a game is one sitting, and nothing is saved.
@@ -22,12 +24,22 @@
 - A word agrees with a gap if, with its brackets taken out, it has the surviving letters in their places and at least one letter more.
 - An entry that has brackets, with a letter outside them, is a whole word. If it agrees, it's tested as usual, wherever its brackets were put. If not, she refuses it by pointing to the surviving letters.
 - Any other entry that doesn't agree is taken as the missing letters, unless it's too wide for that, when she points to the surviving letters too. One that agrees is taken as the whole word, unless it fits only as the missing letters.
+- So with HE[...] on the floor, `hera` gives HE[HERA], over any earlier word.
+- A `[` that's never closed runs to the end, so `[cate` is `[cate]`. A `]` that was never opened encloses nothing, so `cate]` is a whole word.
 - An entry with no letters, or with anything but letters and brackets, gets the reply about A to Z. No refusal disturbs a word that's already in pencil.
 - Dr. Quarrie knows three readings for each gap, which are the same in every town. One of them is true, and she isn't told which. She offers those that fit.
 - Of an accepted word that isn't one of those three, she says that it has a parallel if it has any, and otherwise that it's original. Either way she names her best supported reading as the one to print.
 - She gives a reading one point for each place where its word survives whole, and one more for each neighboring word that the place shares with the gap. Two shared words make a stock phrase.
 - A word that fragments have completed is evidence. One that still lacks a letter isn't.
 - At the end of each season, before the sieving, she publishes on each gap where one reading leads or is the only one left. Like the player, she prints once on a gap.
-- A gap gets a third of its letters, rounded down, in the first winter after it's uncovered, and the rest in the next. The third winter fills every uncovered gap, and ends the game.
+- A gap gets a third of its letters, rounded down, in the first winter after it's uncovered, and the rest in the next. The third winter fills every uncovered gap, and ends the game. A first fragment may leave only one of her readings.
 - A stroke survives at a gap's edge only if it leaves at least two of her readings standing.
 - A pencilled word is rubbed out if a fragment contradicts it or fills its gap. So `winter` has to be typed twice in a row while anything is in pencil. Any line between the two, even a mistyped one, brings the warning back. A blank line is ignored.
+- Each drawn line has a number, such as 1.2: the floor, then the line, counted from the panel's top on through the border. Nine gaps each have one line that hints at their word, which is their clue.
+- `cite` gives a word in pencil a footnote, in place of any earlier one, and takes no day. She copies out the line, always with the same remark.
+- A refused `cite` changes nothing, and gives the first reason that applies: it isn't a gap and then a line's number (two digits, each 1 to 9, around a dot); the gap is buried, mended or published by me; nothing is pencilled there; the line is buried or doesn't exist, which get the same reply; the line has an unmended gap, whoever has guessed at it; the line has my word whole.
+- A pencilled footnote goes when its word goes: by `erase`, by a winter, or for a different word, when the reply says so. It stays through a refused word, the same word typed again, and a winter that its word survives.
+- A footnote is printed with its word, and stakes as many points again as the word has bracketed letters on that day. Once the word is confirmed, it's upheld if its line is the gap's clue, and otherwise it's beside the point and loses. It falls, and loses, as soon as the word is embarrassed. Until then it waits.
+- Wherever my word's fate is listed, its footnote's follows on the next line. Reputations include footnotes, and the errata don't. Dr. Quarrie has none.
+- When a gap that has a clue is mended, its entry in that winter's report ends with the clue's number and text, cited or not. If the clue is still buried, it says only that.
+- Her "You read them" needs the lead and at least five upheld footnotes. A lead with fewer gets "You've won".
