@@ -50,8 +50,9 @@ fn without_drawings(line: Str, reply: Str, evidence: Evidence) -> Text {
   rows = reply.lines()
   if reply.starts_with("Floor ") {
     floor = Floor.all[(line.words().last()?.to_int() else panic("a floor was named")) - 1]
-    drawn = rows.filter(row => row.starts_with("  |")).map(row => copy row.trim_chars(frame))
-    expect drawn == lines_on(evidence, floor)
+    drawn = rows.filter(row => row.starts_with("  |"))
+    expect drawn.map(row => copy row.cut_last('|').0.trim_chars(frame)) == lines_on(evidence, floor)
+    for at, row in drawn { expect row.cut_last('|').1 == " {floor.number()}.{at + 1}" }
     return rows.filter(row => not row.starts_with("  |")).join("\n")
   }
 

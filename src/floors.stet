@@ -50,3 +50,9 @@ pub table picture(floor: Floor, part: Part) -> Str {
 pub data GapId { floor: Floor, letter: Char }
 
 pub fn GapId.label(self) -> Text { "{@floor.number()}{@letter}" }
+
+// A line is named by its floor and its place there, as in 2.6. They're counted from 1, from the top
+// of the panel on through the border.
+pub data LineId { floor: Floor, number: Int }
+
+pub fn LineId.label(self) -> Text { "{@floor.number()}.{@number}" }

@@ -21,6 +21,31 @@ test "a floor can be read only once it's been brushed" {
   expect play(["brush 1", "brush 1", "look 1"]).contains("WE OFFER BREAD")
 }
 
+test "a floor's lines are numbered from the top of its panel on through its border" {
+  var session = Session(7)
+  for line in ["brush 1", "brush 2", "brush 1"] { _ = session.respond(line) }
+  expect session.respond("look 1") == """
+    Floor 1: The Dolphin Court
+
+    Two dolphins tow a boat full of very small, very seasick people.
+      +~^~^~^~^~^~^~^~^~^~^~^~^~^~^~^~^~^~^~^~^~^~^~^~^~^~^~^~^~^~^+
+      |                   THANKS BE TO [..1a..]                    | 1.1
+      |             WHO SENT DOLPHINS TO LEAD US HERE              | 1.2
+      |                 WHEN WE WERE ONLY [..1b..]                 | 1.3
+      |                        LAID BY LOT                         | 1.4
+      +~^~^~^~^~^~^~^~^~^~^~^~^~^~^~^~^~^~^~^~^~^~^~^~^~^~^~^~^~^~^+
+
+    A band of waves, in which one fish is swimming the wrong way.
+      +------------------------------------------------------------+
+      |             WE BROUGHT THE HOLY FIRE IN A JAR              | 1.5
+      |             EACH YEAR WE OFFER BREAD AND SALT              | 1.6
+      +------------------------------------------------------------+
+
+      1a  25 stones wide.
+      1b  25 stones wide.
+    """
+}
+
 test "each example in the help is a command" {
   (example, purpose) = each(commands)
   expect play([each("help", "?")]).contains("{example} {purpose}")

@@ -2,7 +2,7 @@
 import ./closeup
 import ./dig { Dig }
 import ./evidence { Passage, Word }
-import ./floors { Floor, GapId, picture, seasons }
+import ./floors { Floor, GapId, LineId, picture, seasons }
 import ./game { Game }
 import ./gap { Gap }
 import ./page { Page }
@@ -69,7 +69,7 @@ fn framed(text: Str) -> Text {
   "  |{(margin + text).pad_end(frame_columns)}|"
 }
 
-fn draw_passage(edit page: Page, game: Game, passage: Passage) {
+fn draw_passage(edit page: Page, game: Game, passage: Passage, lines_above: Int) {
   rule = match passage.part {
     :panel => "~^".repeat(frame_columns / 2)
     :border => "-".repeat(frame_columns)
@@ -77,8 +77,9 @@ fn draw_passage(edit page: Page, game: Game, passage: Passage) {
 
   page.say(picture(passage.floor, passage.part))
   page.row("  +{rule}+")
-  for line in passage.lines {
-    page.row(framed(line.map(word => word_text(game, word)).join(" ")))
+  for at, line in passage.lines {
+    id = LineId { floor: passage.floor, number: lines_above + at + 1 }
+    page.row("{framed(line.map(word => word_text(game, word)).join(" "))} {id.label()}")
   }
 
   page.row("  +{rule}+")
@@ -101,8 +102,11 @@ fn gap_status(game: Game, id: GapId) -> Text {
 pub fn draw_floor(edit page: Page, game: Game, floor: Floor) {
   evidence = game.dig.evidence
   page.say("Floor {floor.number()}: {floor.title}")
+  var lines_drawn = 0
   for passage in evidence.passages {
-    if passage.floor == floor { draw_passage(edit page, game, passage) }
+    if passage.floor != floor { continue }
+    draw_passage(edit page, game, passage, lines_drawn)
+    lines_drawn += passage.lines.size
   }
 
   page.space()
