@@ -85,8 +85,8 @@ fn without_citations(text: Str, evidence: Evidence) -> List<Text> {
   kept
 }
 
-// The sentences in which a gap's surviving letters are told, and the capitals that aren't
-// lettering.
+// The sentences in which a gap's surviving letters or a whole line are told, and the capitals that
+// aren't lettering.
 fn true_sentences(evidence: Evidence) -> List<Text> {
   var sentences: List<Text> = ["A SHORT HISTORY OF HALCYRA, FROM ITS FLOORS", "dedicated TO MY []"]
   for id, damage in evidence.damage {
@@ -96,6 +96,12 @@ fn true_sentences(evidence: Evidence) -> List<Text> {
         sentences.push("{id.label()} The last pieces turn up, and the word is {word}.")
         sentences.push("{word} {damage.question.meaning_of(word) else panic("it's a reading")}")
       }
+    }
+  }
+
+  for floor in Floor.all {
+    for at, line in lines_on(evidence, floor) {
+      if not line.has('[') { sentences.push("line {floor.number()}.{at + 1}: {line}") }
     }
   }
 

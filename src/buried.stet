@@ -1,6 +1,6 @@
 // What lies under the soil. This file spoils the game, and only the dig may read it.
 import random
-import ./floors { Floor, Part }
+import ./floors { Floor, LineId, Part }
 import ./questions { Choice, Question, readings_per_question }
 
 // The seed decides what really happened in the town.
@@ -134,6 +134,20 @@ table clue(question: Question, choice: Choice) -> Str {
   :ending   | 2 => "TWO HUNDRED SAILS AND NONE OF THEM OURS"
   _         | _ => panic("a template asks for a clue that nobody wrote")
 }
+
+fn find_clues() -> Map<Question, LineId> {
+  var found = Map<Question, LineId>()
+  for floor in Floor.all {
+    for at, line in template(floor, :panel).lines() + template(floor, :border).lines() {
+      if line.starts_with("*") { found[question_in(line)] = LineId { floor, number: at + 1 } }
+    }
+  }
+
+  found
+}
+
+// Where each question's clue lies, if it has one. That's the same in every town.
+pub const clue_lines: Map<Question, LineId> = find_clues()
 
 pub type Laid = word(Text) | hole(Question)
 

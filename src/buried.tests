@@ -56,3 +56,11 @@ test "a clue tells its question's readings apart, and names none of them" {
     expect clues.all(line => not line.words().has(reading.word))
   }
 }
+
+test "a question's clue is the whole of the line that's given for it" (seed: Int) {
+  for question, id in clue_lines {
+    laid = lines(seed, id.floor, :panel) + lines(seed, id.floor, :border)
+    expect laid[id.number - 1]
+      == clue(question, true_choice(seed, question)).words().map(word => Laid.word(word))
+  }
+}

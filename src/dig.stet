@@ -2,7 +2,7 @@
 import random
 import ./buried
 import ./evidence { Damage, Evidence, Passage, Remains, Word }
-import ./floors { Floor, GapId, Part, Season, seasons }
+import ./floors { Floor, GapId, LineId, Part, Season, seasons }
 import ./gap { Fragment, Gap }
 import ./letters { Side, stroke_of }
 import ./questions { Question }
@@ -157,4 +157,17 @@ pub fn Dig.winter(edit self) -> List<Find> {
   }
 
   finds.sorted_by(find => find.id.label())
+}
+
+// Tells which line hinted at a mended word, even if that line is still buried. Nothing else says
+// where a clue is. Returns none if the gap has no clue, or isn't mended yet.
+pub fn Dig.clue_to(self, id: GapId) -> LineId? {
+  claim if @evidence.damage.get(id) is some(damage) and damage.remains is :mended(_) {
+    result == buried.clue_lines.get(damage.question)
+  } else {
+    result is none
+  }
+
+  damage = try @evidence.damage.get(id)
+  if damage.remains is :mended(_) { buried.clue_lines.get(damage.question) } else { none }
 }

@@ -72,3 +72,22 @@ test "a fresh gap always has a rival reading" (seed: Int) {
     expect question.readings().count(reading => gap.fit(reading.word) is not none) >= 2
   }
 }
+
+test "nine gaps have a clue, and none is told before its gap is mended" (seed: Int) {
+  var dig = Dig.new(seed)
+  while not dig.is_finished {
+    for floor in Floor.all {
+      if floor.season == dig.season { _ = dig.brush(floor) }
+    }
+
+    for id in dig.evidence.gap_ids() {
+      expect dig.evidence.open_gap(id) is none or dig.clue_to(id) is none
+    }
+
+    _ = dig.winter()
+  }
+
+  clues = dig.evidence.gap_ids().filter_map(id => "{id.label()} {(try dig.clue_to(id)).label()}")
+  expect clues.join(", ")
+    == "1b 1.5, 2a 3.2, 3a 3.4, 4a 4.5, 5b 5.4, 6a 4.3, 7a 8.3, 8a 8.5, 9a 9.4"
+}

@@ -1,5 +1,5 @@
 // What has been uncovered. It has no place for a guess, or for anything that's still buried.
-import ./floors { Floor, GapId, Part }
+import ./floors { Floor, GapId, LineId, Part }
 import ./gap { Gap }
 import ./questions { Question }
 
@@ -84,6 +84,24 @@ pub fn Evidence.surviving(self, word: Word) -> Text? {
     :intact(text) => text
     :damaged(id) => if @damage.get(id)?.remains is some(:mended(text)) { text } else { none }
   }
+}
+
+// Returns none for a line that's still buried, or that doesn't exist.
+pub fn Evidence.line_at(self, id: LineId) -> List<Word>? {
+  lines = @passages.filter(passage => passage.floor == id.floor).flat_map(passage => passage.lines)
+  lines.get(id.number - 1)
+}
+
+// Returns none if any of the line's words has lost a letter.
+pub fn Evidence.wording(self, line: [Word]) -> List<Text>? {
+  claim (result is not none) == every word in line { @surviving(word) is not none }
+  claim if result is some(words) {
+    words.size == line.size and every at, text in words { @spells(line[at], text) }
+  }
+
+  var words = List<Text>()
+  for word in line { words.push(try @surviving(word)) }
+  words
 }
 
 // The surviving words on each side of a place, as far as the line's end or the next gap. They're

@@ -1,6 +1,7 @@
 // Tells how the published readings have fared.
 import ./dig { Find }
 import ./evidence { Evidence }
+import ./floors { LineId }
 import ./game { Game, Winter }
 import ./journal { Article, Author }
 import ./page { Page }
@@ -43,6 +44,12 @@ fn describe(find: Find, evidence: Evidence) -> Text {
   }
 }
 
+fn describe_clue(clue: LineId, evidence: Evidence) -> Text {
+  line = evidence.line_at(clue) else return "Its clue is still under the soil."
+  words = evidence.wording(line) else panic("a clue has no gap in it")
+  "Its clue was line {clue.label()}: {words.join(" ")}"
+}
+
 // `before` is the game as it was when the season ended.
 pub fn winter(edit page: Page, before: Game, game: Game, news: Winter) {
   if not news.hers.is_empty() {
@@ -72,6 +79,10 @@ pub fn winter(edit page: Page, before: Game, game: Game, news: Winter) {
 
     if before.drafts.get(find.id) is some(draft) and not game.drafts.has(find.id) {
       page.item("      ", "Your pencilled {draft.text()} is rubbed out, unpublished.")
+    }
+
+    if game.dig.clue_to(find.id) is some(clue) {
+      page.item("      ", describe_clue(clue, game.dig.evidence))
     }
   }
 }
