@@ -1,5 +1,5 @@
 // Reads a line that the player typed.
-import ./floors { Floor, GapId }
+import ./floors { Floor, GapId, LineId }
 import ./gap { Entry }
 
 pub type Command =
@@ -10,6 +10,7 @@ pub type Command =
   | study(GapId)
   | ask(GapId)
   | restore(GapId, Entry)
+  | cite(GapId, LineId)
   | erase(GapId)
   | publish(GapId)
   | publish_all
@@ -22,6 +23,7 @@ pub table Mistake | advice: Str {
   floor           | "Which floor? They're numbered 1 to 9, as in 'brush 1' or 'look 1'."
   gap             | "Which gap? Give its floor and its letter, as in 1a."
   wording         | "Each gap lies within one word. Give the gap and that word, as in 'restore 1a APOLLO'."
+  citation        | "Give the gap and a line's number, as in 'cite 1a 1.2'."
 }
 
 fn parse_floor(word: Str) -> Floor? { Floor.numbered(try word.to_int()) }
@@ -69,6 +71,19 @@ fn restoration(words: [Str]) -> Command {
   :restore(one_gap([label]), parse_entry(word))
 }
 
+fn parse_line_id(word: Str) -> LineId? {
+  [floor, '.', number] = word.bytes else return none
+  if number is not '1'..='9' { return none }
+  LineId { floor: try Floor.numbered(try floor.to_digit(10)), number: try number.to_digit(10) }
+}
+
+fn citation(words: [Str]) -> Command {
+  [label, number] = words else fail Mistake.citation
+  id = parse_gap(label) else fail Mistake.citation
+  line = parse_line_id(number) else fail Mistake.citation
+  :cite(id, line)
+}
+
 pub fn parse(line: Str) -> Command {
   lowered = line.lower_ascii()
   words = lowered.words().list()
@@ -80,6 +95,7 @@ pub fn parse(line: Str) -> Command {
     ["study", ..] => :study(one_gap(words[1..]))
     ["ask", ..] => :ask(one_gap(words[1..]))
     ["restore", ..] => restoration(words[1..])
+    ["cite", ..] => citation(words[1..])
     ["erase", ..] => :erase(one_gap(words[1..]))
     ["publish", "all"] => :publish_all
     ["publish", ..] => :publish(one_gap(words[1..]))
@@ -106,4 +122,14 @@ test "a restoration can be typed in several ways" {
   expect parse(
     each("study", "study 2", "study 0a", "study 22", "study é", "restore b2 vow")
   ) fails :gap
+}
+
+test "a citation is a gap, and then two digits from 1 to 9 around a dot" {
+  expect parse("CITE 2B 9.1")
+    == :cite(GapId { floor: :merchant, letter: 'b' }, LineId { floor: :quay, number: 1 })
+  expect parse(
+    each("cite", "cite 1b", "cite 1.2 1b", "cite 0b 1.2", "cite 1b 1.2 1.4")
+  ) fails :citation
+  number = each("1.10", "1.0", "0.1", "01.2", "1.02", "+1.2", "1,2", "12", "1.", ".2", "1.b", "é2")
+  expect parse("cite 1b {number}") fails :citation
 }

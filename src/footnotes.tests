@@ -32,3 +32,92 @@ test "a clue that's still buried is neither numbered nor quoted" {
       2b
     """)
 }
+
+test "she copies out a cited line, and makes the same remark whether or not it's the clue" {
+  (line, text) =
+    each(("1.2", "WHO SENT DOLPHINS TO LEAD US HERE"), ("1.5", "WE BROUGHT THE HOLY FIRE IN A JAR"))
+  expect play("brush 1, brush 1, 1b priests, CITE 1B {line}") == """
+    Dr. Quarrie copies out line {line}: {text}
+
+    "I fail to see the connection, but it's your footnote."
+
+    [PRIESTS] has a footnote, which doubles its stake.
+    """
+}
+
+test "a footnote replaces the one before, is shown on the floor and takes no day" {
+  cited = "brush 1, brush 1, 1b priests, cite 1b 1.2, cite 1b 1.5"
+  expect play("{cited}, look 1")
+    .ends_with("25 stones wide.\n      In pencil: [PRIESTS], citing 1.5")
+  expect play("{cited}, map").starts_with("Season 1 of 3, with 3 days")
+}
+
+const only_a_parallel = "\"That's only a parallel, and I have it on file.\""
+
+test "a gap that's buried, mended, in print or blank is refused before its line is looked for" {
+  (before, reply) = each(
+    ("map", "No such gap has been uncovered."),
+    (
+      "brush 1, winter, winter",
+      "Fragments have filled that gap, so there's nothing left to guess.",
+    ),
+    (
+      "brush 1, 1b priests, publish 1b",
+      "Your reading of that gap is in print, and you'll have to live with it.",
+    ),
+    ("brush 1, 1a hecate", "Nothing is pencilled there."),
+  )
+  expect play("{before}, cite 1b {each("1.2", "1.3", "1.9")}") == reply
+  expect play("{before}, cite 1b 1.10") == "Give the gap and a line's number, as in 'cite 1a 1.2'."
+}
+
+test "a refused line is explained, and leaves the earlier footnote" {
+  (line, reply) = each(
+    (each("1.5", "1.9", "3.2", "9.1"), "No such line has been uncovered."),
+    (
+      each("1.1", "1.3", "2.1"),
+      "\"That line has a hole in it, and I won't have a guess in a footnote.\"",
+    ),
+    ("2.5", only_a_parallel),
+  )
+  before = "brush 1, brush 2, brush 2, 1a hecate, publish 1a, 1b pirates, cite 1b 1.2"
+  expect play("{before}, cite 1b {line}") == reply
+  expect play("{before}, cite 1b {line}, look 1") == play("{before}, look 1")
+}
+
+test "a line with a hole is refused for that, even if it has the word too" {
+  expect play("winter, brush 4, brush 5, 4a watch, cite 4a 5.3").contains("has a hole in it")
+}
+
+test "a mended line can be cited, unless it has the word" {
+  mended = "brush 2, winter, winter, brush 3"
+  expect play("{mended}, 3b lot, cite 3b 2.4") == only_a_parallel
+  expect play("{mended}, 3a people, cite 3a 2.1")
+    .starts_with("Dr. Quarrie copies out line 2.1: PHILO MADE HIS FORTUNE IN SILVER\n")
+}
+
+test "only the whole word makes a parallel, though fragments have supplied part of it" {
+  expect play("winter, brush 4, 4a lands, cite 4a 4.3").contains("THE ISLANDS\n")
+  expect play("brush 1, brush 2, winter, 1a cate, cite 1a 2.3") == only_a_parallel
+}
+
+test "a footnote goes with its word" {
+  cited = "brush 1, 1b pirates, cite 1b 1.2"
+  expect play("{cited}, 1b priests").ends_with("in print.\n\nThe old footnote is rubbed out.")
+  then = each(
+    "1b priests",
+    "1b priests, 1b pirates",
+    "erase 1b, 1b pirates",
+    "winter, winter, 1b priests",
+  )
+  expect not play("{cited}, {then}, look 1").contains("citing")
+  expect play("brush 1, 1b pirates, 1b priests").ends_with("in print.")
+}
+
+test "a footnote stays through a refused word, the same word and a winter" {
+  cited = "brush 1, 1b priests, cite 1b 1.4"
+  expect play("{cited}, 1b [priests]").ends_with("in print.")
+  expect play("{cited}, 1b ox, 1b [priests], look 1").contains("In pencil: [PRIESTS], citing 1.4")
+  expect play("{cited}, winter, winter, {each("map", "1b iests", "1b pirates")}, look 1")
+    .contains("In pencil: PR[IESTS], citing 1.4")
+}

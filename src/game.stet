@@ -2,17 +2,22 @@
 import ./colleague
 import ./dig { Dig, Find }
 import ./evidence { Evidence }
-import ./floors { Floor, GapId, Part }
+import ./floors { Floor, GapId, LineId, Part }
 import ./gap { Gap, Restoration }
 import ./journal { Article, Journal }
 
+// A word in pencil, and the line that the player takes for its clue.
+pub data Draft { reading: Restoration, footnote: LineId? = none }
+
+pub fn Draft.word(self) -> Text { @reading.word() }
+
 pub type Game {
   pub readonly dig: Dig,
-  pub readonly drafts: Map<GapId, Restoration> = Map(),
+  pub readonly drafts: Map<GapId, Draft> = Map(),
   pub readonly journal: Journal = Journal(),
 }
   // Each pencilled restoration has passed the test of its own gap, as that gap is now.
-  claim every id, draft in @drafts { @dig.evidence.open_gap(id) == draft.gap }
+  claim every id, draft in @drafts { @dig.evidence.open_gap(id) == draft.reading.gap }
   // Nothing is in pencil where the player is already in print.
   claim every id, _ in @drafts { @journal.article(:player, id) is none }
   // No move alters a surviving letter.
@@ -50,20 +55,59 @@ spec fn Game.keeps_other_drafts_of(self, earlier: Game, id: GapId) -> Bool {
   }
 }
 
-// Pencils the letters in, in place of any earlier draft.
+// Pencils the letters in, in place of any earlier draft. A footnote stays only with the same word.
 pub fn Game.restore(edit self, id: GapId, letters: Str) -> Restoration {
   claim identical(@dig, old @dig)
   claim @keeps_other_drafts_of(old self, id) and @journal == old @journal
   claim if fails { identical(self, old self) }
-  claim if succeeds { result.letters == letters and @drafts.get(id) == result }
+  claim if succeeds {
+    result.letters == letters and @drafts.get(id)?.reading == result
+  }
+
+  claim if succeeds {
+    @drafts.get(id)?.footnote
+      == if (old @drafts).get(id) is some(was) and was.word() == result.word() {
+        was.footnote
+      } else {
+        none
+      }
+  }
+
   claim succeeds
     == (@dig.evidence.open_gap(id) is some(gap)
       and gap.admits(letters)
       and @journal.article(:player, id) is none)
 
-  draft = @unpublished_gap(id).restore(letters)
-  @drafts[id] = draft
-  draft
+  reading = @unpublished_gap(id).restore(letters)
+  if @drafts.get(id)?.word() != reading.word() { @drafts[id] = Draft { reading } }
+  reading
+}
+
+pub type CannotCite = no_draft | no_line | has_hole | only_parallel
+
+// Gives the word in pencil a footnote, in place of any earlier one. Returns the line's words.
+pub fn Game.cite(edit self, id: GapId, line: LineId) -> List<Text> {
+  claim identical(@dig, old @dig)
+  claim @keeps_other_drafts_of(old self, id) and @journal == old @journal
+  claim if fails { identical(self, old self) }
+  claim if succeeds { @drafts.get(id)?.footnote == line }
+  claim @drafts.get(id)?.reading == (old @drafts).get(id)?.reading
+
+  // Whether a line is taken depends on what can be read there, and not on whether it's the clue.
+  claim succeeds
+    == ((old @drafts).get(id) is some(draft)
+      and @dig.evidence.line_at(line) is some(laid)
+      and every word in laid {
+        @dig.evidence.surviving(word) is some(text) and text != draft.word()
+      })
+
+  _ = @unpublished_gap(id)
+  edit draft = @drafts.get(id) else fail CannotCite.no_draft
+  laid = @dig.evidence.line_at(line) else fail CannotCite.no_line
+  words = @dig.evidence.wording(laid) else fail CannotCite.has_hole
+  if words.has(draft.word()) { fail CannotCite.only_parallel }
+  draft.footnote = line
+  words
 }
 
 // The other open gaps in which somebody has restored this word.
@@ -88,12 +132,13 @@ pub fn Game.erase(edit self, id: GapId) -> Bool {
 pub fn Game.publish(edit self, id: GapId) -> Article? {
   claim identical(@dig, old @dig)
   claim @keeps_other_drafts_of(old self, id)
-  claim result?.reading == (old @drafts).get(id)
+  claim result?.reading == (old @drafts).get(id)?.reading
   claim if result is some(article) { article.author == :player and article.id == id }
   claim @journal.articles
     == old @journal.articles + if result is some(article) { [article] } else { [] }
 
-  article = Article { author: :player, id, reading: try @drafts.swap_remove(id) }
+  draft = try @drafts.swap_remove(id)
+  article = Article { author: :player, id, reading: draft.reading }
   @journal.print(article)
   article
 }
@@ -110,17 +155,19 @@ fn colleague_articles(evidence: Evidence, printed: Journal) -> List<Article> {
 }
 
 // Keeps the drafts that agree with the new letters, with their brackets drawn in to match.
-fn refitted(drafts: Map<GapId, Restoration>, evidence: Evidence) -> Map<GapId, Restoration> {
-  claim every id, draft in result { evidence.open_gap(id) == draft.gap }
+fn refitted(drafts: Map<GapId, Draft>, evidence: Evidence) -> Map<GapId, Draft> {
+  claim every id, draft in result { evidence.open_gap(id) == draft.reading.gap }
   claim every id, draft in result { drafts.get(id)?.word() == draft.word() }
+  claim every id, draft in result { drafts.get(id)?.footnote == draft.footnote }
   claim every id, draft in drafts {
     if evidence.open_gap(id) is some(gap) and gap.admits_word(draft.word()) { result.has(id) }
   }
 
-  var kept = Map<GapId, Restoration>()
+  var kept = Map<GapId, Draft>()
   for id, draft in drafts {
     gap = evidence.open_gap(id) else continue
-    kept[id] = gap.fit(draft.word()) else continue
+    reading = gap.fit(draft.word()) else continue
+    kept[id] = Draft { ..draft, reading }
   }
 
   kept
@@ -149,6 +196,7 @@ pub fn Game.winter(edit self) -> Winter {
   }
 
   claim every id, draft in @drafts { (old @drafts).get(id)?.word() == draft.word() }
+  claim every id, draft in @drafts { (old @drafts).get(id)?.footnote == draft.footnote }
 
   hers = colleague_articles(@dig.evidence, @journal)
 

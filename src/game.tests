@@ -14,7 +14,7 @@ test "a draft can be replaced or erased, and outlasts a refused one" {
   _ = game.restore(god, "HERMES")
   _ = game.restore(god, "HECATE")
   expect game.restore(god, "HERA") fails gap.Objection.too_narrow
-  expect game.drafts.get(god)?.text() == "[HECATE]"
+  expect game.drafts[god].reading.text() == "[HECATE]"
   expect game.erase(god) and not game.erase(god)
 }
 
@@ -53,7 +53,7 @@ test "a fragment draws in a draft's brackets, or rubs it out" {
   var agreeing = with_draft("HERMES"), contradicted = with_draft("NEREUS")
   _ = agreeing.winter()
   _ = contradicted.winter()
-  expect agreeing.drafts.get(god)?.text() == "HE[RMES]" and contradicted.drafts.is_empty()
+  expect agreeing.drafts[god].reading.text() == "HE[RMES]" and contradicted.drafts.is_empty()
   expect agreeing.publish(god)?.stake() == 4
 }
 

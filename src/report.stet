@@ -6,6 +6,11 @@ import ./game { Game, Winter }
 import ./journal { Article, Author }
 import ./page { Page }
 
+// What follows a word that has a footnote.
+pub fn citing(footnote: LineId?) -> Text {
+  if footnote is some(line) { ", citing {line.label()}" } else { "" }
+}
+
 pub fn outcome(article: Article, evidence: Evidence) -> Text {
   fate = match article.verdict(evidence) {
     :standing => "stands so far, with {article.stake()} at stake"
@@ -78,7 +83,7 @@ pub fn winter(edit page: Page, before: Game, game: Game, news: Winter) {
     }
 
     if before.drafts.get(find.id) is some(draft) and not game.drafts.has(find.id) {
-      page.item("      ", "Your pencilled {draft.text()} is rubbed out, unpublished.")
+      page.item("      ", "Your pencilled {draft.reading.text()} is rubbed out, unpublished.")
     }
 
     if game.dig.clue_to(find.id) is some(clue) {

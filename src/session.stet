@@ -3,8 +3,8 @@ part impartial
 
 import ./command { Command }
 import ./ending
-import ./floors { Floor, GapId }
-import ./game { Game, NotOpen }
+import ./floors { Floor, GapId, LineId }
+import ./game { CannotCite, Game, NotOpen }
 import ./gap { Entry, Objection, Restoration }
 import ./letters { is_lettering }
 import ./page { Page }
@@ -28,6 +28,7 @@ const commands = [
   ("study 1a", "see gap 1a stone by stone (or just type '1a')"),
   ("ask 1a", "hear Dr. Quarrie on the gap's parallels"),
   ("restore 1a WORD", "propose a word, in pencil (or just '1a WORD')"),
+  ("cite 1a 1.2", "footnote the word in pencil at 1a with line 1.2"),
   ("erase 1a", "rub out a pencilled word"),
   ("publish 1a", "print a pencilled word, for good (or 'publish all')"),
   ("journal", "see what's in print, and whose reputation is higher"),
@@ -116,13 +117,32 @@ fn Session.restore(edit self, edit page: Page, id: GapId, entry: Entry) {
       or (succeeds and @game.drafts.get(id)?.word() == entry.text)
   }
 
+  had_footnote = @game.drafts.get(id)?.footnote is not none
   draft = @propose(edit page, id, entry) else return
   echoes = @game.also_guessed_at(draft.word(), id)
   if not echoes.is_empty() { page.say(talk.no_help_from(echoes)) }
   page.say("{draft.text()} is pencilled in. 'publish {id.label()}' would put it in print.")
+  if had_footnote and @game.drafts[id].footnote is none {
+    page.say("The old footnote is rubbed out.")
+  }
 }
 
 const no_draft_there = "Nothing is pencilled there."
+
+fn Session.cite(edit self, edit page: Page, id: GapId, line: LineId) {
+  words = @game.cite(id, line) catch CannotCite(reason) {
+    return page.say(match reason {
+      :no_draft => no_draft_there
+      :no_line => "No such line has been uncovered."
+      :has_hole => "\"That line has a hole in it, and I won't have a guess in a footnote.\""
+      :only_parallel => "\"That's only a parallel, and I have it on file.\""
+    })
+  }
+
+  page.say("Dr. Quarrie copies out line {line.label()}: {words.join(" ")}")
+  page.say("\"I fail to see the connection, but it's your footnote.\"")
+  page.say("{@game.drafts[id].reading.text()} has a footnote, which doubles its stake.")
+}
 
 fn Session.publish(edit self, edit page: Page, ids: [GapId]) {
   var printed = 0
@@ -178,6 +198,7 @@ fn Session.obey(edit self, edit page: Page, order: Command) {
     :study(id) => view.draw_gap(edit page, @game, id, @game.gap_at(id))
     :ask(id) => talk.advice(edit page, @game.dig.evidence, id, @game.gap_at(id))
     :restore(id, entry) => @restore(edit page, id, entry)
+    :cite(id, line) => @cite(edit page, id, line)
     :erase(id) => page.say(if @game.erase(id) { "Rubbed out." } else { no_draft_there })
     :publish(id) => @publish(edit page, [id])
     :publish_all => @publish(edit page, @game.dig.evidence.gap_ids())

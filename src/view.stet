@@ -41,7 +41,7 @@ pub fn site_plan(edit page: Page, game: Game) {
 
 // The player's letters for the gap, in pencil or in print, unless a fragment has contradicted them.
 fn my_letters(game: Game, id: GapId, gap: Gap) -> Text? {
-  if game.drafts.get(id) is some(draft) { return draft.letters }
+  if game.drafts.get(id) is some(draft) { return draft.reading.letters }
   word = (try game.journal.article(:player, id)).reading.word()
   copy try gap.missing_from(word)
 }
@@ -53,7 +53,9 @@ fn word_text(game: Game, word: Word) -> Text {
     result.starts_with(gap.head + "[") and result.ends_with("]" + gap.tail)
   }
 
-  claim if word is :damaged(id) and game.drafts.get(id) is some(draft) { result == draft.text() }
+  claim if word is :damaged(id) and game.drafts.get(id) is some(draft) {
+    result == draft.reading.text()
+  }
 
   match word {
     :intact(text) => text
@@ -91,7 +93,10 @@ fn gap_status(game: Game, id: GapId) -> Text {
   notes.push(
     if evidence.open_gap(id) is some(gap) { "{gap.space} stones wide." } else { "Mended." }
   )
-  if game.drafts.get(id) is some(draft) { notes.push("In pencil: {draft.text()}") }
+  if game.drafts.get(id) is some(draft) {
+    notes.push("In pencil: {draft.reading.text()}{report.citing(draft.footnote)}")
+  }
+
   for article in game.journal.articles {
     if article.id == id { notes.push(report.outcome(article, evidence)) }
   }
