@@ -29,8 +29,8 @@ fn chapter(edit page: Page, game: Game, question: Question, ids: [GapId]) {
 }
 
 fn parting_words(game: Game) -> Text {
-  mine = game.journal.reputation(:player, game.dig.evidence)
-  hers = game.journal.reputation(:colleague, game.dig.evidence)
+  mine = game.journal.reputation(:player, game.dig)
+  hers = game.journal.reputation(:colleague, game.dig)
   if not game.journal.articles.any(article => article.author == :player) {
     "\"Three seasons, and never once wrong in print,\" says Dr. Quarrie. \"Or in print.\""
   } else if mine > hers {

@@ -121,3 +121,90 @@ test "a footnote stays through a refused word, the same word and a winter" {
   expect play("{cited}, winter, winter, {each("map", "1b iests", "1b pirates")}, look 1")
     .contains("In pencil: PR[IESTS], citing 1.4")
 }
+
+test "a footnote is printed with its word, and waits" {
+  printed = "brush 1, brush 1, 1b priests, cite 1b 1.5, publish 1b"
+  expect play(printed)
+    == "[PRIESTS] goes to the printer for 1b, citing 1.5, with 14 points at stake."
+  expect play("{printed}, cite 1b 1.6, erase 1b, journal") == """
+    Proceedings of the Halcyra Antiquarian Society
+
+      1b  You: [PRIESTS] stands so far, with 7 at stake.
+          Footnote 1.5 waits, with 7 at stake.
+
+    Reputations: you 0 (14 at stake), Dr. Quarrie 0.
+    """
+  expect play("{printed}, look 1").ends_with("""
+      1b  25 stones wide.
+          You: [PRIESTS] stands so far, with 7 at stake.
+          Footnote 1.5 waits, with 7 at stake.
+    """)
+}
+
+test "a footnote stakes the letters that are in brackets on the day of printing" {
+  cited = "brush 1, 1b priests, cite 1b 1.4, 1a nereus, cite 1a 1.2"
+  expect play("{cited}, winter, winter, 1a hecate, publish all") == """
+    HE[CATE] goes to the printer for 1a, with 4 points at stake.
+    PR[IESTS] goes to the printer for 1b, citing 1.4, with 10 points at stake.
+    """
+}
+
+// 1a has no clue, 1b has the right clue for the wrong word, and 3.2 is the clue to 2a but not to
+// 3a.
+const four_footnotes = "brush 1, brush 1, brush 2, brush 3, 1a hecate, cite 1a 1.2, 1b pirates,"
+  + " cite 1b 1.5, 2a silver, cite 2a 3.2, 3a people, cite 3a 3.2, publish all"
+
+test "a footnote falls as soon as its word is embarrassed, even if it's the clue" {
+  reply = play("{four_footnotes}, winter")
+  expect reply.contains("""
+      1a  A fragment with HE on it joins the edge: HE[...]
+          You: [HECATE] stands so far, with 6 at stake.
+          Footnote 1.2 waits, with 6 at stake.
+          Dr. Quarrie: [HECATE] stands so far, with 6 at stake.
+
+      1b  A fragment with PR on it joins the edge: PR[...]
+          You: [PIRATES] is an embarrassment, -7.
+          Footnote 1.5 falls with the word, -7.
+    """)
+  expect reply.contains("Reputations: you -14 (36 at stake), Dr. Quarrie 0 (18 at stake).")
+}
+
+test "a confirmed word's footnote is upheld only if it's the clue to that gap" {
+  expect play("{four_footnotes}, winter, winter").contains("""
+      1a  The last pieces turn up, and the word is HECATE.
+          You: [HECATE] is confirmed, +6.
+          Footnote 1.2 is beside the point, -6.
+          Dr. Quarrie: [HECATE] is confirmed, +6.
+
+      1b  The last pieces turn up, and the word is PRIESTS.
+          Dr. Quarrie: PR[IESTS] is confirmed, +5.
+          Its clue was line 1.5: WE BROUGHT THE HOLY FIRE IN A JAR
+
+      2a  The last pieces turn up, and the word is SILVER.
+          You: [SILVER] is confirmed, +6.
+          Footnote 3.2 is upheld, +6.
+          Dr. Quarrie: [SILV]ER is confirmed, +4.
+          Its clue was line 3.2: PHILO AND HIS MINERS MUST RINSE FIRST
+
+      2b  The last pieces turn up, and the word is LOT.
+          Dr. Quarrie: [LOT] is confirmed, +3.
+
+      3a  The last pieces turn up, and the word is PEOPLE.
+          You: [PEOPLE] is confirmed, +6.
+          Footnote 3.2 is beside the point, -6.
+          Dr. Quarrie: [PEOPLE] is confirmed, +6.
+          Its clue is still under the soil.
+
+      3b  The last pieces turn up, and the word is LOT.
+          Dr. Quarrie: [LOT] is confirmed, +3.
+
+    Reputations: you -2, Dr. Quarrie 27.
+    """)
+  expect play("{four_footnotes}, winter, winter, journal").contains("""
+      1b  You: [PIRATES] is an embarrassment, -7.
+          Footnote 1.5 falls with the word, -7.
+      1b  Dr. Quarrie: PR[IESTS] is confirmed, +5.
+      2a  You: [SILVER] is confirmed, +6.
+          Footnote 3.2 is upheld, +6.
+    """)
+}

@@ -133,12 +133,13 @@ pub fn Game.publish(edit self, id: GapId) -> Article? {
   claim identical(@dig, old @dig)
   claim @keeps_other_drafts_of(old self, id)
   claim result?.reading == (old @drafts).get(id)?.reading
+  claim result?.footnote == (old @drafts).get(id)?.footnote
   claim if result is some(article) { article.author == :player and article.id == id }
   claim @journal.articles
     == old @journal.articles + if result is some(article) { [article] } else { [] }
 
   draft = try @drafts.swap_remove(id)
-  article = Article { author: :player, id, reading: draft.reading }
+  article = Article { author: :player, id, reading: draft.reading, footnote: draft.footnote }
   @journal.print(article)
   article
 }
@@ -181,6 +182,7 @@ pub fn Game.winter(edit self) -> Winter {
   claim @journal.articles == old @journal.articles + result.hers
   claim every article in result.hers {
     article.author == :colleague
+      and article.footnote is none
       and colleague.conviction(old @dig.evidence, article.id) == article.reading
   }
 

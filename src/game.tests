@@ -38,7 +38,7 @@ test "a published reading stands or falls as the fragments come" {
   expect article.verdict(game.dig.evidence) == first
   _ = game.winter()
   expect article.verdict(game.dig.evidence) == second
-  expect game.journal.reputation(:player, game.dig.evidence) == credit
+  expect game.journal.reputation(:player, game.dig) == credit
 }
 
 test "what's published can't be revised, erased or published again" {

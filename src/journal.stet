@@ -1,6 +1,7 @@
 // Readings in print, and what the fragments make of them.
+import ./dig { Dig }
 import ./evidence { Evidence, Remains }
-import ./floors { GapId }
+import ./floors { GapId, LineId }
 import ./gap { Restoration }
 
 pub table Author | title: Str {
@@ -9,7 +10,7 @@ pub table Author | title: Str {
 }
 
 // `reading` keeps its gap as it was on the day, so its brackets never move.
-pub data Article { author: Author, id: GapId, reading: Restoration }
+pub data Article { author: Author, id: GapId, reading: Restoration, footnote: LineId? = none }
 
 pub type Verdict = standing | confirmed | embarrassed
 
@@ -55,6 +56,45 @@ pub fn Article.credit(self, evidence: Evidence) -> Int {
   }
 }
 
+pub type FootnoteFate = waits | upheld | beside_the_point | falls
+
+pub fn Article.footnote_fate(self, dig: Dig) -> FootnoteFate? {
+  claim (result is none) == (@footnote is none)
+
+  // Nothing rests on which line was cited until the gap is mended.
+  claim if result is :upheld | :beside_the_point { dig.evidence.open_gap(@id) is none }
+
+  line = try @footnote
+  match @verdict(dig.evidence) {
+    :standing => :waits
+    :confirmed => if dig.clue_to(@id) == line { :upheld } else { :beside_the_point }
+    :embarrassed => :falls
+  }
+}
+
+// A footnote stakes as many points again as its word.
+pub fn Article.total_stake(self) -> Int {
+  if @footnote is none { @stake() } else { 2 * @stake() }
+}
+
+// The points that the footnote has won or lost.
+pub spec fn Article.footnote_earned(self, dig: Dig) -> Int {
+  if @footnote is none or @earned(dig.evidence) == 0 { return 0 }
+  is_won = @earned(dig.evidence) > 0 and dig.clue_to(@id) == @footnote
+  if is_won { @reading.letters.size } else { -@reading.letters.size }
+}
+
+pub fn Article.footnote_credit(self, dig: Dig) -> Int {
+  claim result == @footnote_earned(dig)
+
+  fate = @footnote_fate(dig) else return 0
+  match fate {
+    :waits => 0
+    :upheld => @stake()
+    :beside_the_point | :falls => -@stake()
+  }
+}
+
 pub type Journal { pub readonly articles: List<Article> = [] }
   // An author has at most one article on each gap.
   claim every j in 0..@articles.size, i in 0..j {
@@ -75,21 +115,26 @@ pub fn Journal.print(edit self, article: Article) {
   @articles.push(article)
 }
 
-pub fn Journal.reputation(self, author: Author, evidence: Evidence) -> Int {
-  claim result
-    == @articles.sum(article => if article.author == author { article.earned(evidence) } else { 0 })
+pub fn Journal.reputation(self, author: Author, dig: Dig) -> Int {
+  claim result == @articles.sum(article => {
+    points = article.earned(dig.evidence) + article.footnote_earned(dig)
+    if article.author == author { points } else { 0 }
+  })
 
-  @articles.filter(article => article.author == author).sum(article => article.credit(evidence))
+  @articles
+    .filter(article => article.author == author)
+    .sum(article => article.credit(dig.evidence) + article.footnote_credit(dig))
 }
 
-// The points that ride on readings which the fragments haven't yet decided.
+// The points that ride on readings which the fragments haven't yet decided, and on their footnotes.
 pub fn Journal.at_stake(self, author: Author, evidence: Evidence) -> Int {
   claim result == @articles.sum(article => {
     is_undecided = article.author == author and article.earned(evidence) == 0
-    if is_undecided { article.reading.letters.size } else { 0 }
+    bets = if article.footnote is none { 1 } else { 2 }
+    if is_undecided { bets * article.reading.letters.size } else { 0 }
   })
 
   @articles
     .filter(article => article.author == author and article.verdict(evidence) == :standing)
-    .sum(article => article.stake())
+    .sum(article => article.total_stake())
 }

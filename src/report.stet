@@ -1,5 +1,5 @@
 // Tells how the published readings have fared.
-import ./dig { Find }
+import ./dig { Dig, Find }
 import ./evidence { Evidence }
 import ./floors { LineId }
 import ./game { Game, Winter }
@@ -11,18 +11,32 @@ pub fn citing(footnote: LineId?) -> Text {
   if footnote is some(line) { ", citing {line.label()}" } else { "" }
 }
 
-pub fn outcome(article: Article, evidence: Evidence) -> Text {
-  fate = match article.verdict(evidence) {
+fn footnote_outcome(article: Article, dig: Dig) -> Text? {
+  line = try article.footnote
+  fate = match try article.footnote_fate(dig) {
+    :waits => "waits, with {article.stake()} at stake"
+    :upheld => "is upheld, +{article.stake()}"
+    :beside_the_point => "is beside the point, -{article.stake()}"
+    :falls => "falls with the word, -{article.stake()}"
+  }
+
+  "Footnote {line.label()} {fate}."
+}
+
+// The word's fate, and on the next line its footnote's.
+pub fn outcome(article: Article, dig: Dig) -> Text {
+  fate = match article.verdict(dig.evidence) {
     :standing => "stands so far, with {article.stake()} at stake"
     :confirmed => "is confirmed, +{article.stake()}"
     :embarrassed => "is an embarrassment, -{article.stake()}"
   }
 
-  "{article.author.title}: {article.reading.text()} {fate}."
+  word = "{article.author.title}: {article.reading.text()} {fate}."
+  if footnote_outcome(article, dig) is some(footnote) { "{word}\n{footnote}" } else { word }
 }
 
 fn standing(game: Game, author: Author) -> Text {
-  earned = game.journal.reputation(author, game.dig.evidence)
+  earned = game.journal.reputation(author, game.dig)
   pending = game.journal.at_stake(author, game.dig.evidence)
   if pending == 0 { "{earned}" } else { "{earned} ({pending} at stake)" }
 }
@@ -36,7 +50,7 @@ pub fn contents(edit page: Page, game: Game) {
   page.space()
   if game.journal.articles.is_empty() { page.row("  Nothing has been published yet.") }
   for article in game.journal.articles.sorted_by(article => article.id.label()) {
-    page.item("  {article.id.label()}  ", outcome(article, game.dig.evidence))
+    page.item("  {article.id.label()}  ", outcome(article, game.dig))
   }
 
   standings(edit page, game)
@@ -78,7 +92,7 @@ pub fn winter(edit page: Page, before: Game, game: Game, news: Winter) {
 
       // An embarrassment is news only once.
       if article.verdict(before.dig.evidence) == :standing {
-        page.item("      ", outcome(article, game.dig.evidence))
+        page.item("      ", outcome(article, game.dig))
       }
     }
 

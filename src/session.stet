@@ -148,10 +148,9 @@ fn Session.publish(edit self, edit page: Page, ids: [GapId]) {
   var printed = 0
   for id in ids {
     article = @game.publish(id) else continue
-    stake = article.stake().with_noun("point", "points")
-    page.row(
-      "{article.reading.text()} goes to the printer for {id.label()}, with {stake} at stake."
-    )
+    place = id.label() + report.citing(article.footnote)
+    stake = article.total_stake().with_noun("point", "points")
+    page.row("{article.reading.text()} goes to the printer for {place}, with {stake} at stake.")
     printed += 1
   }
 

@@ -98,7 +98,7 @@ fn gap_status(game: Game, id: GapId) -> Text {
   }
 
   for article in game.journal.articles {
-    if article.id == id { notes.push(report.outcome(article, evidence)) }
+    if article.id == id { notes.push(report.outcome(article, game.dig)) }
   }
 
   notes.join("\n")
