@@ -28,14 +28,20 @@ fn chapter(edit page: Page, game: Game, question: Question, ids: [GapId]) {
   }
 }
 
+// How many footnotes have to be upheld before she'll admit that the winner read the floors.
+pub const footnotes_to_convince = 5
+
 fn parting_words(game: Game) -> Text {
   mine = game.journal.reputation(:player, game.dig)
   hers = game.journal.reputation(:colleague, game.dig)
+  upheld = game.journal.articles.count(article => article.footnote_fate(game.dig) == :upheld)
   if not game.journal.articles.any(article => article.author == :player) {
     "\"Three seasons, and never once wrong in print,\" says Dr. Quarrie. \"Or in print.\""
-  } else if mine > hers {
+  } else if mine > hers and upheld >= footnotes_to_convince {
     "Dr. Quarrie shuts her card index. \"You read them,\" she says. \"As if somebody had meant"
       + " something.\" That spring a book arrives, dedicated TO MY [FRIEND]."
+  } else if mine > hers {
+    "\"You've won,\" says Dr. Quarrie, \"though I seldom heard why.\""
   } else if mine == hers {
     "\"A dead heat,\" says Dr. Quarrie. \"We shall have to find another town.\""
   } else {

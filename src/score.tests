@@ -89,7 +89,7 @@ fn check_ending(reply: Str, notes: [Note], seed: Int, evidence: Evidence) {
   expect reply.count("Erratum") == notes.count(note => note.is_mine and note.fate(evidence) < 0)
   expect reply.contains("Reputations: you {mine}, Dr. Quarrie {hers}.")
   expect reply.contains("never once wrong in print") == not has_printed
-  expect reply.contains("TO MY [FRIEND]") == (has_printed and mine > hers)
+  expect reply.contains("I seldom heard why") == (has_printed and mine > hers)
   expect reply.contains("A dead heat") == (has_printed and mine == hers)
   expect reply.contains("holding the ruler") == (has_printed and mine < hers)
 }

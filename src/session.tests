@@ -281,7 +281,7 @@ test "the last winter tells the town's history, and what was wrongly printed" {
   expect wrong.contains("The soil keeps 11 chapters") and wrong.contains("holding the ruler")
 
   right = play(["brush 1", "1a hecate", "publish all"] + years)
-  expect not right.contains("Erratum") and right.contains("TO MY [FRIEND]")
+  expect not right.contains("Erratum") and right.contains("I seldom heard why")
   expect play(years).contains("never once wrong in print")
 }
 
@@ -419,12 +419,16 @@ test "a player who reads every clue rightly is never embarrassed, and beats her"
     for floor in floors { _ = session.respond("brush {floor}") }
     for id, damage in copy session.game.dig.evidence.damage {
       _ = session.respond("{id.label()} {buried.true_word(seed, damage.question)}")
+      if buried.clue_lines.get(damage.question) is some(clue) {
+        _ = session.respond("cite {id.label()} {clue.label()}")
+      }
     }
 
     expect session.respond("publish all").count("goes to the printer") == 6
     last_reply = session.respond("winter")
   }
 
+  expect session.respond("journal").count("is upheld") == 9
   expect session.is_over and not last_reply.contains("Erratum") and last_reply.contains("[FRIEND]")
 }
 
