@@ -26,6 +26,7 @@ It reads and prints whole lines. A game is one sitting, and nothing is saved.
 | `study 1a` | see a gap stone by stone |
 | `ask 1a` | hear what Dr. Quarrie has on file |
 | `restore 1a hermes`, `erase 1a` | pencil a word in, or rub it out |
+| `cite 1a 1.2` | give the word in pencil at 1a a footnote: floor 1, line 2 |
 | `publish 1a`, `publish all` | put what's in pencil into print, for good |
 | `journal` | see what's in print, and the score |
 | `winter` | end the season, and sieve for fragments |
@@ -39,7 +40,16 @@ gives HE[HERA]: read what's pencilled in before you publish it.
 Each letter that you publish in brackets wins a point if the word is confirmed, and loses one if
 it's contradicted. Waiting for fragments is safer, but leaves fewer letters to win.
 
-src/buried.stet has the floors' text and clues, so it spoils the game.
+Half the gaps have a clue: one line, on some floor, that hints at the word without using it. The
+other half have none. If you think you've found one, `cite` it by the number after its frame, before
+you publish. That takes no day. The line can't have a hole in it, or your word itself.
+
+A footnote is printed with its word, and stakes as many points again. It's upheld, and wins them, if
+the word is confirmed and the line is its clue. With any other line, or a word that's contradicted,
+it loses them. You learn a gap's clue in the winter that mends it, if you've uncovered that line. To
+make Dr. Quarrie admit that you read the floors, finish ahead with at least five footnotes upheld.
+
+src/buried.stet has the floors' text and clues, so it spoils the game. So do the tests.
 
 ## What's proved
 The proofs cover the moves that finish. That no move crashes the game is only tested.

@@ -29,7 +29,7 @@ fn chapter(edit page: Page, game: Game, question: Question, ids: [GapId]) {
 }
 
 // How many footnotes have to be upheld before she'll admit that the winner read the floors.
-pub const footnotes_to_convince = 5
+const footnotes_to_convince = 5
 
 fn parting_words(game: Game) -> Text {
   mine = game.journal.reputation(:player, game.dig)

@@ -54,6 +54,7 @@ pub fn welcome(seed: Int) -> Text {
   page.say(
     "You also have Dr. Hester Quarrie, who owns a ruler and a card index. She knows every phrase on"
       + " every floor that's been cleared, and has never once stopped to think what they say."
+      + " When a line tells you more than it tells her, 'cite' it."
   )
   page.say("This is town number {seed}. Start with 'brush 1', or type 'help'.")
   page.text()
@@ -67,8 +68,15 @@ fn help(edit page: Page) {
       + " win. Only brushing takes time."
   )
   page.say(
+    "Half the gaps have a clue: one line, on some floor, that hints at the word without using it."
+      + " The other half have none. If you think you've found one, 'cite' it before you publish."
+      + " The footnote stakes as many points again as the word. It wins them if the word is"
+      + " confirmed and the line is its clue, and otherwise loses them."
+  )
+  page.say(
     "Dr. Quarrie publishes too. She's sound on stock phrases, but she only counts words. To beat"
-      + " her, read what the floors are saying."
+      + " her, read what the floors are saying. To make her admit that you did, finish ahead with"
+      + " at least five footnotes upheld."
   )
 }
 

@@ -52,6 +52,21 @@ test "each example in the help is a command" {
   expect command.parse(example) succeeds
 }
 
+test "the welcome and the help tell of footnotes" {
+  expect welcome(7).contains(
+    "stopped to think what they say. When a line tells you more than it tells\nher, 'cite' it.\n"
+  )
+  expect play(["help"]).contains(each("Half the gaps", "as many points again", "five footnotes"))
+}
+
+test "the line that's cited as an example is no gap's clue" {
+  citations = (play(["help"]) + play(["cite"])).split_text("cite 1a ").list()[1..]
+  expect citations.size == 2
+  for _, clue in buried.clue_lines {
+    expect citations.all(rest => not rest.starts_with(clue.label()))
+  }
+}
+
 test "the map shows how far each floor has got" {
   map = play(["brush 1", "brush 1", "brush 2", "map"])
   expect map.contains("Season 1 of 3, with 2 days")
