@@ -32,12 +32,54 @@ fn id_of(label: Str) -> GapId {
 
 fn without_brackets(text: Str) -> Text { text.replace("[", "").replace("]", "") }
 
-// `pencil` has the whole word for each label.
-type Player { session: Session, pencil: Map<Text, Text> = Map(), last_reply: Text = "" }
+// `pencil` has the whole word for each label, and `footnotes` the line that's cited for it.
+type Player {
+  session: Session,
+  pencil: Map<Text, Text> = Map(),
+  footnotes: Map<Text, Text> = Map(),
+  last_reply: Text = "",
+}
 
 fn Player.note_restoration(edit self, label: Str, reply: Str) {
   (before, some(_)) = reply.cut_text(" is pencilled in.") else return
-  @pencil[label] = without_brackets(before.words().last() else panic("the word is announced"))
+  word = without_brackets(before.words().last() else panic("the word is announced"))
+  is_lost = @pencil.get(label) != word and @footnotes.swap_remove(label) is not none
+  expect reply.ends_with("The old footnote is rubbed out.") == is_lost
+  @pencil[label] = word
+}
+
+// What the floor's drawing has beside that number.
+fn drawn_line(take session: Session, number: Str) -> Text? {
+  floor = session.respond("look {number[..1]}")
+  row = try floor.lines().first_where(row => row.ends_with("| {number}"))
+  copy row[3..row.size - 5].trim()
+}
+
+// Returns a part of the reply that's due, or none if the line should be accepted.
+fn Player.objection(self, label: Str, line: Text?) -> Text? {
+  game = game_of(@session)
+  id = id_of(label)
+  if not game.dig.evidence.damage.has(id) { return "No such gap" }
+  if game.dig.evidence.open_gap(id) is none { return "Fragments have filled that gap" }
+  if game.journal.article(:player, id) is not none { return "live with it" }
+  word = @pencil.get(label) else return "Nothing is pencilled there."
+  text = line else return "No such line"
+  if text.has('[') { return "has a hole in it" }
+  if " {text} ".contains(" {word} ") { "only a parallel" } else { none }
+}
+
+fn Player.check_citation(edit self, label: Str, number: Str, reply: Str) {
+  line = drawn_line(@session, number)
+  if @objection(label, line) is some(objection) {
+    expect reply.contains(objection)
+    return
+  }
+
+  expect without_brackets(reply)
+    == "Dr. Quarrie copies out line {number}: {line else panic("it's drawn")}"
+      + " \"I fail to see the connection, but it's your footnote.\""
+      + " {@pencil[label]} has a footnote, which doubles its stake."
+  @footnotes[label] = number
 }
 
 fn Player.check_erasure(edit self, label: Str, reply: Str) {
@@ -51,7 +93,9 @@ fn Player.check_publication(edit self, wanted: Str, reply: Str) {
   expect (reply == "Nothing is pencilled there.") == (labels.is_empty() and not @pencil.is_empty())
   expect reply.count("goes to the printer") == labels.size
   for label in labels {
-    expect without_brackets(reply).contains("{@pencil[label]} goes to the printer for {label}")
+    citing = @footnotes.get(label).map(number => ", citing {number}") else ""
+    expect without_brackets(reply)
+      .contains("{@pencil[label]} goes to the printer for {label}{citing}, with")
     _ = @pencil.swap_remove(label)
   }
 }
@@ -81,6 +125,7 @@ fn Player.enter(edit self, line: Str) {
   match line.words().list() {
     _ if Mistake.all.any(mistake => mistake.advice == reply) => {}
     ["erase", label] => @check_erasure(label, reply)
+    ["cite", label, number] => @check_citation(label, number, reply)
     ["publish", wanted] => @check_publication(wanted, reply)
     ["winter"] => @check_winter(reply)
     [label, _] | ["restore", label, _] => @note_restoration(label, reply)
@@ -89,6 +134,10 @@ fn Player.enter(edit self, line: Str) {
 
   expect Map.of_pairs(game_of(@session).drafts.map((id, draft) => (id.label(), draft.word())))
     == @pencil
+  @footnotes.retain((label, _) => @pencil.has(label))
+  expect Map.of_pairs(
+    game_of(@session).drafts.filter_map((id, draft) => (id.label(), (try draft.footnote).label()))
+  ) == @footnotes
   @last_reply = reply
 }
 
@@ -113,5 +162,6 @@ test "the pencil, and what's said of it, agree with the player's own notes" (
 ) {
   var player = Player { session: Session(seed) }
   for line in opening { player.enter(line) }
+  for line in ["cite 1b 1.2", "cite 2b 2.2"] { player.enter(line) }
   for step in steps { player.take_step(step) }
 }

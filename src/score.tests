@@ -5,8 +5,25 @@ import ./evidence { Evidence }
 import ./floors { GapId }
 import ./session { Move, Session, Summer, game_of, lines_for, unwrapped, whole_game }
 
-// `printed` is as it was announced, such as HE[CATE].
-data Note { is_mine: Bool, id: GapId, printed: Text }
+// `printed` is as it was announced, such as HE[CATE], and so is `footnote`, such as 1.5.
+data Note { is_mine: Bool, id: GapId, printed: Text, footnote: Text? }
+
+// These were read off the floors.
+const clues = [
+  "1b 1.5", "2a 3.2", "3a 3.4", "4a 4.5", "5b 5.4", "6a 4.3", "7a 8.3", "8a 8.5", "9a 9.4",
+]
+
+fn Note.cites_clue(self) -> Bool {
+  @footnote is some(line) and clues.has("{@id.label()} {line}")
+}
+
+fn Note.total_stake(self) -> Int {
+  if @footnote is none { @stake() } else { @stake() + @stake() }
+}
+
+fn Note.points(self, fate: Int) -> Int {
+  if fate == 1 and @footnote is not none and not @cites_clue() { 0 } else { fate * @total_stake() }
+}
 
 fn Note.word(self) -> Text { @printed.replace("[", "").replace("]", "") }
 
@@ -31,7 +48,15 @@ fn Note.entry(self, evidence: Evidence) -> Text {
     else => "is an embarrassment, -{@stake()}"
   }
 
-  "{@id.label()} {if @is_mine { "You" } else { "Dr. Quarrie" }}: {@printed} {fate}."
+  word = "{if @is_mine { "You" } else { "Dr. Quarrie" }}: {@printed} {fate}."
+  line = @footnote else return word
+  footnote_fate = match @fate(evidence) {
+    1 => if @cites_clue() { "is upheld, +{@stake()}" } else { "is beside the point, -{@stake()}" }
+    0 => "waits, with {@stake()} at stake"
+    else => "falls with the word, -{@stake()}"
+  }
+
+  "{word} Footnote {line} {footnote_fate}."
 }
 
 fn announced(reply: Str, evidence: Evidence) -> List<Note> {
@@ -40,16 +65,18 @@ fn announced(reply: Str, evidence: Evidence) -> List<Note> {
   if is_mine and not reply.contains("goes to the printer") { return [] }
 
   var notes = List<Note>(), printed = ""
-  for word in words {
+  for at, word in words {
     if word.has('[') { printed = word }
     if evidence.gap_ids().first_where(id => word.starts_with(id.label())) is some(id) {
-      notes.push(Note { is_mine, id, printed })
+      footnote: Text? = if words.get(at + 1) == "citing" { words[at + 2][..3] } else { none }
+      notes.push(Note { is_mine, id, printed, footnote })
     }
   }
 
   if is_mine {
     for note in notes {
-      expect reply.contains("{note.id.label()}, with {note.stake()} points")
+      citing = note.footnote.map(line => ", citing {line}") else ""
+      expect reply.contains("{note.id.label()}{citing}, with {note.total_stake()} points")
     }
   }
 
@@ -58,13 +85,14 @@ fn announced(reply: Str, evidence: Evidence) -> List<Note> {
 
 fn standing(notes: [Note], is_mine: Bool, evidence: Evidence) -> Text {
   own = notes.filter(note => note.is_mine == is_mine)
-  earned = own.sum(note => note.fate(evidence) * note.stake())
-  pending = own.filter(note => note.fate(evidence) == 0).sum(note => note.stake())
+  earned = own.sum(note => note.points(note.fate(evidence)))
+  pending = own.filter(note => note.fate(evidence) == 0).sum(note => note.total_stake())
   if pending == 0 { "{earned}" } else { "{earned} ({pending} at stake)" }
 }
 
 fn journal_page(notes: [Note], evidence: Evidence) -> Text {
-  entries = notes.sorted_by(note => note.id.label()).map(note => note.entry(evidence))
+  entries =
+    notes.sorted_by(note => note.id.label()).map(note => "{note.id.label()} {note.entry(evidence)}")
   contents = if notes.is_empty() { "Nothing has been published yet." } else { entries.join(" ") }
   "Proceedings of the Halcyra Antiquarian Society {contents}"
     + " Reputations: you {standing(notes, true, evidence)},"
@@ -73,10 +101,11 @@ fn journal_page(notes: [Note], evidence: Evidence) -> Text {
 
 // This goes by the words that were really there, and not by what the fragments are said to spell.
 fn check_ending(reply: Str, notes: [Note], seed: Int, evidence: Evidence) {
-  var mine = 0, hers = 0
+  var mine = 0, hers = 0, upheld = 0
   for note in notes {
     is_right = note.word() == buried.true_word(seed, evidence.damage[note.id].question)
-    points = if is_right { note.stake() } else { -note.stake() }
+    points = note.points(if is_right { 1 } else { -1 })
+    if is_right and note.cites_clue() { upheld += 1 }
     if note.is_mine {
       mine += points
       expect reply.contains("you printed {note.printed} for {note.id.label()}") == not is_right
@@ -89,18 +118,48 @@ fn check_ending(reply: Str, notes: [Note], seed: Int, evidence: Evidence) {
   expect reply.count("Erratum") == notes.count(note => note.is_mine and note.fate(evidence) < 0)
   expect reply.contains("Reputations: you {mine}, Dr. Quarrie {hers}.")
   expect reply.contains("never once wrong in print") == not has_printed
-  expect reply.contains("I seldom heard why") == (has_printed and mine > hers)
+  expect reply.contains("TO MY [FRIEND]") == (has_printed and mine > hers and upheld >= 5)
+  expect reply.contains("I seldom heard why") == (has_printed and mine > hers and upheld < 5)
   expect reply.contains("A dead heat") == (has_printed and mine == hers)
   expect reply.contains("holding the ruler") == (has_printed and mine < hers)
+}
+
+// A winter tells the fate of each word that was standing, and the clue to each gap that it mends.
+fn check_winter(reply: Str, notes: [Note], before: Evidence, evidence: Evidence) {
+  news = notes.filter(note => note.fate(before) == 0)
+  for note in news { expect reply.contains(note.entry(evidence)) }
+  expect reply.count("Footnote") == news.count(note => note.footnote is not none)
+
+  mended = evidence.gap_ids()
+    .filter(id => before.open_gap(id) is not none and evidence.open_gap(id) is none)
+  due = clues.filter(clue => mended.any(id => clue.starts_with(id.label())))
+  expect reply.count("Its clue") == due.size
+  for clue in due {
+    floor_lines = evidence.passages.sum(passage => {
+      if passage.floor.number() == clue[3] - '0' { passage.lines.size } else { 0 }
+    })
+
+    entry = reply.cut_text("{clue[..2]} The last pieces").1?.cut_text("Its clue ").1
+      else panic("it's told")
+    is_buried = clue[5] - '0' > floor_lines
+    expect entry.starts_with(
+      if is_buried { "is still under the soil." } else { "was line {clue[3..]}: " }
+    )
+  }
 }
 
 // Returns the last reply.
 fn keep_score(seed: Int, moves: [Move]) -> Text {
   var session = Session(seed), notes = List<Note>(), reply = ""
   for move in moves {
+    before = game_of(session).dig.evidence
     for line in lines_for(session, move) {
       reply = unwrapped(session.respond(line))
       notes.extend(announced(reply, game_of(session).dig.evidence))
+    }
+
+    if move is :winter {
+      check_winter(reply, notes, before, game_of(session).dig.evidence)
     }
 
     expect unwrapped(session.respond("journal"))
@@ -111,7 +170,7 @@ fn keep_score(seed: Int, moves: [Move]) -> Text {
   reply
 }
 
-test "the journal and the ending score each reading as it was announced" (
+test "the journal and the ending score each reading and footnote as it was announced" (
   seed: Int,
   summers: [Summer; 3],
 ) {

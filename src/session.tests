@@ -308,10 +308,16 @@ pub type Spot = Int where 0 <= it < 18
 // One of her readings, the same with one letter changed, or a word that's copied from a floor.
 pub type Guess = hers(Choice) | own(Choice, Spot) | copied(Spot)
 
+// The gap's clue if it has one, a line on a floor that's been brushed, or any line's number.
+pub type Citation = clue | nearby(Spot, Spot) | anywhere(Spot, Spot)
+
 pub type Move =
   | brush(Spot)
   | guess(Spot, Guess)
   | guess_and_publish(Spot, Guess)
+  | guess_and_cite(Spot, Guess, Citation)
+  | guess_cite_and_publish(Spot, Guess, Citation)
+  | cite(Spot, Citation)
   | erase(Spot)
   | publish_all
   | winter
@@ -350,11 +356,31 @@ fn Session.guess(self, spot: Spot, guess: Guess, then: Str) -> List<Text> {
   ["{id.label()} {word}", "{then} {id.label()}", "look {id.floor.number()}", "journal"]
 }
 
+fn Session.citation(self, spot: Spot, citation: Citation) -> List<Text> {
+  id = @pick(spot) else return []
+  evidence = @game.dig.evidence
+  line = match citation {
+    :clue => buried.clue_lines.get(evidence.damage_at(id).question)?.label() else "1.2"
+    :nearby(which, number) =>
+      "{evidence.passages[which % evidence.passages.size].floor.number()}.{1 + number % 6}"
+    :anywhere(floor, number) => "{1 + floor % 9}.{1 + number % 9}"
+  }
+
+  ["cite {id.label()} {line}"]
+}
+
 pub fn lines_for(session: Session, move: Move) -> List<Text> {
   match move {
     :brush(spot) => ["brush {1 + spot % (3 * session.game.dig.season)}"]
     :guess(spot, guess) => session.guess(spot, guess, "study")
     :guess_and_publish(spot, guess) => session.guess(spot, guess, "publish")
+    :guess_and_cite(spot, guess, citation) =>
+      session.guess(spot, guess, "study") + session.citation(spot, citation)
+    :guess_cite_and_publish(spot, guess, citation) => lines_for(
+      session,
+      :guess_and_cite(spot, guess, citation),
+    ) + session.guess(spot, guess, "publish")
+    :cite(spot, citation) => session.citation(spot, citation)
     :erase(spot) => if session.pick(spot) is some(id) { ["erase {id.label()}"] } else { [] }
     :publish_all => ["publish all"]
     :winter => if session.game.drafts.is_empty() { ["winter"] } else { ["map", "winter", "winter"] }
@@ -408,7 +434,7 @@ fn Session.her_articles(self) -> List<Article> {
   @game.journal.articles.filter(article => article.author == :colleague)
 }
 
-test "she says and prints the same, whatever the player has guessed" (
+test "she says and prints the same, whatever the player has guessed or cited" (
   seed: Int,
   moves: List<Move>,
 ) {
