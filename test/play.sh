@@ -44,3 +44,12 @@ expect_text 'go home'
   printf ']\n'
 } | "$PROGRAM" --town 7 > out
 expect_text '"The floor reads HE[...]. Keep those letters, and fill the gap." Refused.'
+
+# A footnote is upheld, after a line's number of ten million digits has been refused.
+{
+  printf 'brush 1\nbrush 1\n1b priests\ncite 1b 1.5\ncite 1b 1.'
+  head -c 10000000 /dev/zero | tr '\0' '2'
+  printf '\npublish 1b\nwinter\nwinter\n'
+} | "$PROGRAM" --town 7 > out
+expect_text "Give the gap and a line's number"
+expect_text 'Footnote 1.5 is upheld, +7.'
