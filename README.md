@@ -69,17 +69,18 @@ The proofs cover the moves that finish. That no move crashes the game is only te
 - A word that keeps the surviving letters and passes that test is pencilled in, as that very word.
 - Once your brackets have been read as giving a whole word, as in `he[cate]`, that very word is
   pencilled in, or else what's in pencil stays as it was. Reading the brackets is only tested.
-- Restoring, erasing or publishing one gap leaves what's in pencil elsewhere as it was. A winter rubs
-  out no word that still fits.
+- Restoring, citing, erasing or publishing one gap leaves what's in pencil elsewhere as it was. A
+  winter rubs out no word that still fits.
 - If the word that was really there fits its gap before a winter, then afterward it still fits, or
   the fragments spell it. That it fits when the gap is first uncovered is only tested.
 
 **Dr. Quarrie**
-- Restoring, erasing and publishing leave the evidence as it was.
+- Restoring, citing, erasing and publishing leave the evidence as it was.
 - In two games with the same evidence, uncovered in the same order, she gives the same reply to
   `ask`. She also gives the same refusal, or the same rivals and closing remark, to `restore`. That
-  holds whatever is still buried, and whatever either of you has guessed elsewhere. It leaves out her
-  aside that a guess in another gap is no help, which does depend on the guesses.
+  holds whatever is still buried, whatever you've cited, and whatever either of you has guessed
+  elsewhere. It leaves out her aside that a guess in another gap is no help, which does depend on
+  the guesses.
 - Her parallels for a word are the places where it survives whole: none is invented or missed, and
   each has the right floor.
 - She reads a place's neighbors as far as the next gap or the line's end, and counts those that match
@@ -90,12 +91,25 @@ The proofs cover the moves that finish. That no move crashes the game is only te
 - Each winter she prints only what the evidence had convinced her of before the sieving, and leaves
   no such gap without an article of hers.
 
+**Footnotes**
+- A line is accepted exactly when a word is in pencil there, and the line is uncovered, has no hole
+  and doesn't have that word whole. It then becomes the word's footnote. A refusal changes nothing.
+  Finding a line by its number, and which reason is given for a refusal, are only tested.
+- A pencilled footnote stays for as long as its word does, unless you cite another line, and never
+  passes to a different word. It's printed with its word. Dr. Quarrie prints none.
+- A footnote is upheld, and wins, exactly when the fragments spell its word and its line is the gap's
+  clue. Otherwise it loses once its word is decided. Which line is a gap's clue is only tested.
+- Until a gap is mended, the dig names no clue for it, and a footnote has the same fate, stake and
+  score whichever line it cites. That the screens give nothing else away is only tested.
+
 **The journal**
-- Nothing in print is changed or withdrawn, and an author prints at most once on each gap.
+- Nothing in print, word or footnote, is changed or withdrawn, and an author prints at most once on
+  each gap.
 - A word is judged confirmed exactly when the mended word is the same, and embarrassed exactly when
   it disagrees with the letters found.
 - A reputation is a point for each bracketed letter of that author's confirmed words, less one for
-  each of the embarrassed ones. The letters of the rest are what's at stake.
+  each of the embarrassed ones. A footnote wins or loses as many again. The letters of the rest are
+  what's at stake, twice over with a footnote.
 
 The build also refuses any code but the dig's that reads the buried text or the true words. Nor may
 Dr. Quarrie's code, or the code that draws a floor or a report, dig in a copy of the site.
@@ -107,10 +121,13 @@ Dr. Quarrie's code, or the code that draws a floor or a report, dig in a copy of
   model, which never sees a guess (src/argument.tests).
 - That towns which have yielded the same finds show the same floors, close-ups, replies and articles,
   although their lost words differ (src/towns.tests).
-- That the journal, the errata and the parting words agree with a score that's kept by hand
-  (src/score.tests).
-- That `publish` and `erase` act on the gap that you named, that what the game says of the pencil is
-  true, and that `winter` warns you first (src/pencil.tests).
+- That the journal, the winter's verdicts and clues, the errata and the parting words agree with a
+  score that's kept by hand (src/score.tests), and that five upheld footnotes convince her where four
+  don't (src/footnotes.tests).
+- That `cite`, `publish` and `erase` act on the gap that you named, that what the game says of the
+  pencil is true, and that `winter` warns you first (src/pencil.tests).
+- That citing a gap's clue and citing another line give the same screens, but for the line itself,
+  until that gap is mended (src/secrecy.tests).
 - That fragments do turn up each winter, and that the last one fills every uncovered gap.
 - That she never calls a word original if she has a parallel for it, or says that it's the wrong
   kind of word.

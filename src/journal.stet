@@ -60,9 +60,10 @@ pub type FootnoteFate = waits | upheld | beside_the_point | falls
 
 pub fn Article.footnote_fate(self, dig: Dig) -> FootnoteFate? {
   claim (result is none) == (@footnote is none)
-
-  // Nothing rests on which line was cited until the gap is mended.
-  claim if result is :upheld | :beside_the_point { dig.evidence.open_gap(@id) is none }
+  claim (result == :upheld)
+    == (@footnote is some(cited)
+      and dig.clue_to(@id) == cited
+      and dig.evidence.spells(:damaged(@id), @reading.word()))
 
   line = try @footnote
   match @verdict(dig.evidence) {
@@ -93,6 +94,17 @@ pub fn Article.footnote_credit(self, dig: Dig) -> Int {
     :upheld => @stake()
     :beside_the_point | :falls => -@stake()
   }
+}
+
+// Until the gap is mended, neither a footnote's fate nor the score tells one line from another.
+pub proof fn any_line_fares_alike(one: Article, other: Article, dig: Dig) {
+  require one.id == other.id and one.reading == other.reading
+  require one.footnote is not none and other.footnote is not none
+  require dig.evidence.open_gap(one.id) is not none
+
+  claim one.footnote_fate(dig) == other.footnote_fate(dig)
+  claim one.footnote_credit(dig) == other.footnote_credit(dig)
+  claim one.total_stake() == other.total_stake()
 }
 
 pub type Journal { pub readonly articles: List<Article> = [] }
