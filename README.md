@@ -111,8 +111,9 @@ The proofs cover the moves that finish. That no move crashes the game is only te
   each of the embarrassed ones. A footnote wins or loses as many again. The letters of the rest are
   what's at stake, twice over with a footnote.
 
-The build also refuses any code but the dig's that reads the buried text or the true words. Nor may
-Dr. Quarrie's code, or the code that draws a floor or a report, dig in a copy of the site.
+The build also refuses any code but the dig's that reads the buried text, the true words or where
+the clues lie. Nor may Dr. Quarrie's code, or the code that draws a floor or a report, dig in a copy
+of the site.
 
 ## What's only tested
 - That each word of capitals that a screen shows outside brackets survives in the very place that the

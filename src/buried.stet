@@ -146,8 +146,11 @@ fn find_clues() -> Map<Question, LineId> {
   found
 }
 
-// Where each question's clue lies, if it has one. That's the same in every town.
-pub const clue_lines: Map<Question, LineId> = find_clues()
+// This stays private, since the limits in package.stet don't guard a public constant.
+const clue_lines: Map<Question, LineId> = find_clues()
+
+// Where the question's clue lies, if it has one. That's the same in every town.
+pub fn clue_line(question: Question) -> LineId? { clue_lines.get(question) }
 
 pub type Laid = word(Text) | hole(Question)
 

@@ -163,11 +163,11 @@ pub fn Dig.winter(edit self) -> List<Find> {
 // where a clue is. Returns none if the gap has no clue, or isn't mended yet.
 pub fn Dig.clue_to(self, id: GapId) -> LineId? {
   claim if @evidence.damage.get(id) is some(damage) and damage.remains is :mended(_) {
-    result == buried.clue_lines.get(damage.question)
+    result == buried.clue_line(damage.question)
   } else {
     result is none
   }
 
   damage = try @evidence.damage.get(id)
-  if damage.remains is :mended(_) { buried.clue_lines.get(damage.question) } else { none }
+  if damage.remains is :mended(_) { buried.clue_line(damage.question) } else { none }
 }

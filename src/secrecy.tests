@@ -2,7 +2,7 @@
 // that differ only in that footnote have to read the same, apart from its number.
 import ./buried
 import ./floors { GapId, LineId }
-import ./questions { Choice }
+import ./questions { Choice, Question }
 import ./session { Move, Session, Spot, game_of, lines_for }
 
 // A game in the given season, with its three panels clear, and the borders that have clues.
@@ -42,7 +42,8 @@ test "citing the clue and citing another line read the same until the gap is men
   is_printed: Bool,
   moves: List<Move>,
 ) {
-  (question, clue) = buried.clue_lines.map((question, line) => (question, line))[spot % 9]
+  (question, clue) =
+    Question.all.filter_map(question => (question, try buried.clue_line(question)))[spot % 9]
   session = dug_for_clues(seed, clue.floor.season)
   evidence = game_of(session).dig.evidence
   id = evidence.gap_ids().first_where(id => evidence.damage_at(id).question == question)

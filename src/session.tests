@@ -62,7 +62,7 @@ test "the welcome and the help tell of footnotes" {
 test "the line that's cited as an example is no gap's clue" {
   citations = (play(["help"]) + play(["cite"])).split_text("cite 1a ").list()[1..]
   expect citations.size == 2
-  for _, clue in buried.clue_lines {
+  for clue in Question.all.filter_map(question => buried.clue_line(question)) {
     expect citations.all(rest => not rest.starts_with(clue.label()))
   }
 }
@@ -360,7 +360,7 @@ fn Session.citation(self, spot: Spot, citation: Citation) -> List<Text> {
   id = @pick(spot) else return []
   evidence = @game.dig.evidence
   line = match citation {
-    :clue => buried.clue_lines.get(evidence.damage_at(id).question)?.label() else "1.2"
+    :clue => buried.clue_line(evidence.damage_at(id).question)?.label() else "1.2"
     :nearby(which, number) =>
       "{evidence.passages[which % evidence.passages.size].floor.number()}.{1 + number % 6}"
     :anywhere(floor, number) => "{1 + floor % 9}.{1 + number % 9}"
@@ -460,7 +460,7 @@ test "a player who reads every clue rightly is never embarrassed, and beats her"
     for floor in floors { _ = session.respond("brush {floor}") }
     for id, damage in copy session.game.dig.evidence.damage {
       _ = session.respond("{id.label()} {buried.true_word(seed, damage.question)}")
-      if buried.clue_lines.get(damage.question) is some(clue) {
+      if buried.clue_line(damage.question) is some(clue) {
         _ = session.respond("cite {id.label()} {clue.label()}")
       }
     }
