@@ -3,7 +3,7 @@
 import ./buried
 import ./evidence { Evidence }
 import ./floors { GapId }
-import ./session { Move, Session, Summer, game_of, lines_for, unwrapped, whole_game }
+import ./session { Citation, Move, Session, Summer, game_of, lines_for, unwrapped, whole_game }
 
 // `printed` is as it was announced, such as HE[CATE], and so is `footnote`, such as 1.5.
 data Note { is_mine: Bool, id: GapId, printed: Text, footnote: Text? }
@@ -190,4 +190,20 @@ test "printing just what she does is a dead heat" {
   next_summer: List<Move> = [:guess(1, :hers(2)), :guess(2, :hers(2)), :publish_all]
   ending = keep_score(7, summer + [Move.winter] + next_summer + [Move.winter, :winter])
   expect ending.contains("Reputations: you 18, Dr. Quarrie 18. \"A dead heat,\"")
+}
+
+// Generated games seldom print a true word with a footnote, so these try one on every gap.
+test "the score is kept rightly with a footnote on every word" {
+  (choice, citation) = (each(0..3), each(Citation.clue, :nearby(0, 1)))
+  var moves = List<Move>()
+  for earlier, floors in [[0, 0, 1, 2, 2], [3, 3, 4, 4, 5], [6, 7, 7, 8, 8]] {
+    for floor in floors { moves.push(:brush(floor)) }
+    for spot in 0..6 {
+      moves.push(:guess_cite_and_publish(6 * earlier + spot, :hers(choice), citation))
+    }
+
+    moves.push(:winter)
+  }
+
+  _ = keep_score(each(0..4), moves)
 }
