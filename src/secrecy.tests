@@ -53,7 +53,7 @@ test "citing the clue and citing another line read the same until the gap is men
   other = [
     LineId { floor: :court, number: 2 },
     LineId { floor: :lighthouse, number: 4 },
-    LineId { floor: :tomb, number: 6 },
+    LineId { floor: :quay, number: 5 },
   ][clue.floor.season - 1]
   var twins = Twins { right: session, wrong: session, id, clue, other }
 
