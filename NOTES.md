@@ -1,7 +1,7 @@
 # Notes
 
 ## Open questions
-- May a winter name one gap's clue while my footnote on another, unmended gap cites that same line? Here it does, since the clue is named whether or not I cited it. The game says nothing about that footnote, but a player who supposes that no line is the clue to two gaps can work out that it will lose.
+- Should `clue` answer as soon as my word is embarrassed, even if I printed that word with a footnote? The ticket for `clue` makes no exception for footnotes, but each answer would tell me whether mine is the clue before the gap is mended, and the ticket doesn't lift rule 9. So there it says "It's too soon for that." until the gap is mended. That footnote has already fallen, so answering would change no score, but rule 9 would have to be reworded.
 
 ## Rules that must always hold
 1. A letter that survives is never altered, by me, by my colleague or by a later find.
@@ -15,6 +15,9 @@
 9. Until a gap is mended, nothing in the game tells me whether my footnote is its clue.
 10. A published footnote never changes, and wins only if its word is confirmed and its line is that gap's clue.
 11. Footnotes aren't evidence: my colleague argues and publishes just as she would without them.
+12. On a gap where I can still publish, `clue` gives the same reply whether or not the gap has a clue.
+13. `clue` never gives the number or the words of a line that's still buried.
+14. Asking for a clue changes no day, no pencilled word and no score, and nothing that my colleague argues or publishes.
 
 ## Other rules
 - For now a game is one sitting, and nothing is saved.
@@ -42,4 +45,7 @@
 - A footnote is printed with its word, and stakes as many points again as the word has bracketed letters on that day. Once the word is confirmed, it's upheld if its line is the gap's clue, and otherwise it's beside the point and loses. It falls, and loses, as soon as the word is embarrassed. Until then it waits.
 - Wherever my word's fate is listed, its footnote's follows on the next line. Reputations include footnotes, and the errata don't. Dr. Quarrie has none.
 - When a gap that has a clue is mended, its entry in that winter's report ends with the clue's number and text, cited or not. If the clue is still buried, it says only that.
+- `clue` gives the first reply that applies: it isn't exactly one gap, or the gap is buried, as for `study`; it's too soon; the gap has no clue; its clue is buried at the moment; the clue's number and text, as a winter puts it.
+- It's too soon for `clue` unless the gap is mended, or a fragment has embarrassed a word that I published there without a footnote. A word that was only in pencil doesn't count, and nor does one of Dr. Quarrie's.
+- A winter or `clue` names one gap's clue even while my footnote on another, unmended gap cites that same line. It says nothing about that footnote.
 - Her "You read them" needs the lead and at least five upheld footnotes. A lead with fewer gets "You've won".
