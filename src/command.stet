@@ -11,6 +11,7 @@ pub type Command =
   | ask(GapId)
   | restore(GapId, Entry)
   | cite(GapId, LineId)
+  | clue(GapId)
   | erase(GapId)
   | publish(GapId)
   | publish_all
@@ -96,6 +97,7 @@ pub fn parse(line: Str) -> Command {
     ["ask", ..] => :ask(one_gap(words[1..]))
     ["restore", ..] => restoration(words[1..])
     ["cite", ..] => citation(words[1..])
+    ["clue", ..] => :clue(one_gap(words[1..]))
     ["erase", ..] => :erase(one_gap(words[1..]))
     ["publish", "all"] => :publish_all
     ["publish", ..] => :publish(one_gap(words[1..]))

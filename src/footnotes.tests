@@ -233,3 +233,36 @@ test "five upheld footnotes are no use without the lead" {
   reply = play("{four_clues}, cite 6a 4.3, {blunders}, publish all, winter, winter")
   expect reply.ends_with("for holding\nthe ruler.")
 }
+
+const too_soon = "It's too soon for that."
+const no_clue = "That gap has no clue."
+const under_the_soil = "Its clue is still under the soil."
+const holy_fire = "Its clue was line 1.5: WE BROUGHT THE HOLY FIRE IN A JAR"
+const miners = "Its clue was line 3.2: PHILO AND HIS MINERS MUST RINSE FIRST"
+
+test "asking for a clue takes exactly one gap, which has to be uncovered" {
+  expect play("brush 1, {each("clue", "clue 1", "clue 1a 1b", "clue 1.5", "clue all")}")
+    == "Which gap? Give its floor and its letter, as in 1a."
+  expect play(each("clue 1b", "brush 1, clue 1c", "brush 1, winter, winter, clue 2a"))
+    == "No such gap has been uncovered."
+}
+
+test "it's too soon to ask about a gap that can still be published, whether or not it has a clue" {
+  before = each("brush 1", "brush 1, brush 1", "brush 1, brush 1, winter")
+  expect play("{before}, clue {each("1a", "1b")}") == too_soon
+}
+
+test "a mended gap's clue is told as often as it's asked for, once that line is uncovered" {
+  mended = "brush 2, winter, winter"
+  expect play("{mended}, clue 2a") == under_the_soil
+  expect play("{mended}, clue 2b") == no_clue
+  expect play("{mended}, clue 2a, brush 3, {each("clue 2a", "clue 2a, CLUE 2A")}") == miners
+  expect play("{mended}, brush 3, clue 3a") == too_soon
+  expect play("brush 1, winter, winter, clue 1b") == under_the_soil
+  expect play("brush 1, winter, winter, brush 1, clue 1b") == holy_fire
+}
+
+test "asking for a clue takes no day, and brings back the warning about the pencil" {
+  expect play("brush 1, clue 1a, clue 1b, map").starts_with("Season 1 of 3, with 4 days")
+  expect play("brush 1, 1a hecate, winter, clue 1a, winter").starts_with("Still in pencil: 1a.")
+}

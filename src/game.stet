@@ -110,6 +110,15 @@ pub fn Game.cite(edit self, id: GapId, line: LineId) -> List<Text> {
   words
 }
 
+// What the player may know of a gap's clue. The line may still be buried.
+pub type Clue = too_soon | no_clue | at(LineId)
+
+pub fn Game.clue_to(self, id: GapId) -> Clue {
+  damage = @dig.evidence.damage.get(id) else fail NotOpen.not_uncovered
+  if damage.remains is :broken(_) { return :too_soon }
+  if @dig.clue_to(id) is some(line) { :at(line) } else { :no_clue }
+}
+
 // The other open gaps in which somebody has restored this word.
 pub fn Game.also_guessed_at(self, word: Str, id: GapId) -> List<GapId> {
   @dig.evidence.gap_ids().filter(other => {

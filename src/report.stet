@@ -1,7 +1,7 @@
 // Tells how the published readings have fared.
 import ./dig { Dig, Find }
 import ./evidence { Evidence }
-import ./floors { LineId }
+import ./floors { GapId, LineId }
 import ./game { Game, Winter }
 import ./journal { Article, Author }
 import ./page { Page }
@@ -67,6 +67,14 @@ fn describe_clue(clue: LineId, evidence: Evidence) -> Text {
   line = evidence.line_at(clue) else return "Its clue is still under the soil."
   words = evidence.wording(line) else panic("a clue has no gap in it")
   "Its clue was line {clue.label()}: {words.join(" ")}"
+}
+
+pub fn clue_reply(game: Game, id: GapId) -> Text {
+  match game.clue_to(id) {
+    :too_soon => "It's too soon for that."
+    :no_clue => "That gap has no clue."
+    :at(line) => describe_clue(line, game.dig.evidence)
+  }
 }
 
 // `before` is the game as it was when the season ended.

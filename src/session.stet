@@ -31,6 +31,7 @@ const commands = [
   ("cite 1a 1.2", "footnote the word in pencil at 1a with line 1.2"),
   ("erase 1a", "rub out a pencilled word"),
   ("publish 1a", "print a pencilled word, for good (or 'publish all')"),
+  ("clue 1a", "ask which line you missed, once it's too late to cite it"),
   ("journal", "see what's in print, and whose reputation is higher"),
   ("winter", "end the season, and sieve the spoil for fragments"),
   ("quit", "go home. Nothing is saved"),
@@ -206,6 +207,7 @@ fn Session.obey(edit self, edit page: Page, order: Command) {
     :ask(id) => talk.advice(edit page, @game.dig.evidence, id, @game.gap_at(id))
     :restore(id, entry) => @restore(edit page, id, entry)
     :cite(id, line) => @cite(edit page, id, line)
+    :clue(id) => page.say(report.clue_reply(@game, id))
     :erase(id) => page.say(if @game.erase(id) { "Rubbed out." } else { no_draft_there })
     :publish(id) => @publish(edit page, [id])
     :publish_all => @publish(edit page, @game.dig.evidence.gap_ids())

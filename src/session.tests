@@ -59,6 +59,8 @@ test "the welcome and the help tell of footnotes" {
   expect play(["help"]).contains(each("Half the gaps", "as many points again", "five footnotes"))
 }
 
+test "the help lists clue" { expect play(["help"]).contains(" clue 1a ask which line") }
+
 test "the line that's cited as an example is no gap's clue" {
   citations = (play(["help"]) + play(["cite"])).split_text("cite 1a ").list()[1..]
   expect citations.size == 2
