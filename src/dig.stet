@@ -159,8 +159,14 @@ pub fn Dig.winter(edit self) -> List<Find> {
   finds.sorted_by(find => find.id.label())
 }
 
-// Tells which line hinted at a mended word, even if that line is still buried. Nothing else says
-// where a clue is. Returns none if the gap has no clue, or isn't mended yet.
+// Tells which line hints at an uncovered gap's word, however early that is. So the limits in
+// package.stet keep it from all but the game, which decides when the player may be told.
+pub fn Dig.secret_clue_to(self, id: GapId) -> LineId? {
+  buried.clue_line(@evidence.damage_at(id).question)
+}
+
+// Tells which line hinted at a mended word, even if that line is still buried. Returns none if the
+// gap has no clue, or isn't mended yet.
 pub fn Dig.clue_to(self, id: GapId) -> LineId? {
   claim if @evidence.damage.get(id) is some(damage) and damage.remains is :mended(_) {
     result == buried.clue_line(damage.question)

@@ -266,3 +266,52 @@ test "asking for a clue takes no day, and brings back the warning about the penc
   expect play("brush 1, clue 1a, clue 1b, map").starts_with("Season 1 of 3, with 4 days")
   expect play("brush 1, 1a hecate, winter, clue 1a, winter").starts_with("Still in pencil: 1a.")
 }
+
+test "a clue is told as soon as a fragment embarrasses my published word" {
+  printed = "brush 1, brush 1, 1b pirates, publish 1b"
+  expect play("{printed}, clue 1b") == too_soon
+  expect play("{printed}, winter, {each("CLUE 1B", "clue 1b, clue 1b")}") == holy_fire
+  expect play("{printed}, winter, clue 1a") == too_soon
+  expect play("{printed}, winter, clue 1b, journal").ends_with("you -7, Dr. Quarrie 0.")
+}
+
+test "an embarrassed word's clue has to be uncovered before it's told" {
+  embarrassed = "brush 1, 1b pirates, publish 1b, winter"
+  expect play("{embarrassed}, clue 1b") == under_the_soil
+  expect play("{embarrassed}, clue 1b, brush 1, clue 1b") == holy_fire
+}
+
+test "an embarrassed word's gap may have no clue" {
+  expect play("brush 1, brush 1, 1a nereus, 1b priests, publish all, winter, clue 1a") == no_clue
+}
+
+test "it's too soon to ask while my published word stands, right or wrong" {
+  expect play("brush 1, brush 1, 1a nereus, 1b priests, publish all, winter, clue 1b") == too_soon
+  standing = "brush 2, brush 3, 2a copper, publish 2a, winter"
+  expect play("{standing}, clue 2a") == too_soon
+  expect play("{standing}, winter, clue 2a") == miners
+}
+
+test "neither a pencilled word nor one of hers earns a clue by being contradicted" {
+  years = "winter, brush 4, brush 4, brush 6, 4a guard, winter, winter"
+  expect play(years)
+    .contains("[GUARD] is an embarrassment, -5.\n      Your pencilled [GUARD] is rubbed out")
+  expect play("{years}, clue 4a") == too_soon
+}
+
+test "an embarrassed word that has a footnote gets no answer until its gap is mended" {
+  (brushed, id, word, line, reply) = each(
+    ("brush 1, brush 1", "1b", "pirates", each("1.5", "1.2"), holy_fire),
+    ("brush 1", "1b", "pirates", "1.2", under_the_soil),
+    ("brush 1", "1a", "nereus", "1.2", no_clue),
+  )
+  fallen = "{brushed}, {id} {word}, cite {id} {line}, publish {id}, winter"
+  expect play(fallen).contains("Footnote {line} falls with the word")
+  expect play("{fallen}, clue {id}") == too_soon
+  expect play("{fallen}, winter, clue {id}") == reply
+}
+
+test "a footnote on another gap doesn't hold a clue back, even if it cites that line" {
+  expect play("brush 1, brush 1, 1a hecate, cite 1a 1.5, 1b pirates, publish all, winter, clue 1b")
+    == holy_fire
+}

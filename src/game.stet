@@ -115,8 +115,13 @@ pub type Clue = too_soon | no_clue | at(LineId)
 
 pub fn Game.clue_to(self, id: GapId) -> Clue {
   damage = @dig.evidence.damage.get(id) else fail NotOpen.not_uncovered
-  if damage.remains is :broken(_) { return :too_soon }
-  if @dig.clue_to(id) is some(line) { :at(line) } else { :no_clue }
+
+  // Any other answer would tell whether a footnote is the clue, which waits for the gap's mending.
+  is_due_early = @journal.article(:player, id) is some(mine)
+    and mine.verdict(@dig.evidence) == :embarrassed
+    and mine.footnote is none
+  if damage.remains is :broken(_) and not is_due_early { return :too_soon }
+  if @dig.secret_clue_to(id) is some(line) { :at(line) } else { :no_clue }
 }
 
 // The other open gaps in which somebody has restored this word.
