@@ -130,7 +130,10 @@ const punctuation = ascii_set("\".,:")
 fn every_screen(evidence: Evidence) -> List<Text> {
   var lines: List<Text> = ["map", "journal"]
   for passage in evidence.passages { lines.push_unique("look {passage.floor.number()}") }
-  for id in evidence.gap_ids() { lines.extend(["study {id.label()}", "ask {id.label()}"]) }
+  for id in evidence.gap_ids() {
+    for verb in ["study", "ask", "clue"] { lines.push("{verb} {id.label()}") }
+  }
+
   lines
 }
 

@@ -1,5 +1,5 @@
 // Keeps the score as a player could, by noting each reading when the game announces that it's in
-// print, and checks the journal and the ending against those notes.
+// print, and checks the journal, the clues and the ending against those notes.
 import ./buried
 import ./evidence { Evidence }
 import ./floors { GapId }
@@ -148,6 +148,31 @@ fn check_winter(reply: Str, notes: [Note], before: Evidence, evidence: Evidence)
   }
 }
 
+// A line can be told only if it's drawn on its floor.
+fn due_clue(edit session: Session, notes: [Note], id: GapId) -> Text {
+  evidence = game_of(session).dig.evidence
+  is_embarrassed_without_footnote = notes.any(note => {
+    note.is_mine and note.id == id and note.fate(evidence) < 0 and note.footnote is none
+  })
+
+  if evidence.open_gap(id) is not none and not is_embarrassed_without_footnote {
+    return "It's too soon for that."
+  }
+
+  clue = clues.first_where(clue => clue.starts_with(id.label())) else return "That gap has no clue."
+  floor = session.respond("look {clue[3..4]}")
+  row = floor.lines().first_where(row => row.ends_with("| {clue[3..]}"))
+    else return "Its clue is still under the soil."
+  "Its clue was line {clue[3..]}: {row[3..row.size - 5].trim()}"
+}
+
+fn check_clues(take session: Session, notes: [Note]) {
+  for id in game_of(session).dig.evidence.gap_ids() {
+    due = due_clue(edit session, notes, id)
+    expect session.respond("clue {id.label()}") == due
+  }
+}
+
 // Returns the last reply.
 fn keep_score(seed: Int, moves: [Move]) -> Text {
   var session = Session(seed), notes = List<Note>(), reply = ""
@@ -162,6 +187,7 @@ fn keep_score(seed: Int, moves: [Move]) -> Text {
       check_winter(reply, notes, before, game_of(session).dig.evidence)
     }
 
+    check_clues(session, notes)
     expect unwrapped(session.respond("journal"))
       == journal_page(notes, game_of(session).dig.evidence)
   }
@@ -200,6 +226,22 @@ test "the score is kept rightly with a footnote on every word" {
     for floor in floors { moves.push(:brush(floor)) }
     for spot in 0..6 {
       moves.push(:guess_cite_and_publish(6 * earlier + spot, :hers(choice), citation))
+    }
+
+    moves.push(:winter)
+  }
+
+  _ = keep_score(each(0..4), moves)
+}
+
+test "each gap's clue is told when it's due, with a word but no footnote on every gap" {
+  choice = each(0..3)
+  var moves = List<Move>()
+  for earlier in 0..3 {
+    for floor in 0..3 { moves.push(:brush(3 * earlier + floor)) }
+    if earlier > 0 { moves.push(:brush(3 * earlier - 3)) }
+    for spot in 0..6 {
+      moves.push(:guess_and_publish(6 * earlier + spot, :hers(choice)))
     }
 
     moves.push(:winter)

@@ -23,7 +23,16 @@ fn Twins.compare(edit self, line: Str) -> Bool {
   (right, wrong) = (@right.respond(line), @wrong.respond(line))
   if game_of(@right).dig.evidence.open_gap(@id) is none { return false }
   expect @unnumbered(right) == @unnumbered(wrong)
+
+  // Naming the clue would read the same in both games, and still tell each player how they did.
+  if line == "clue {@id.label()}" and @has_footnote() { expect right == "It's too soon for that." }
   true
+}
+
+fn Twins.has_footnote(self) -> Bool {
+  game = game_of(@right)
+  game.drafts.get(@id)?.footnote is not none
+    or game.journal.article(:player, @id)?.footnote is not none
 }
 
 fn Twins.unnumbered(self, reply: Str) -> Text {
@@ -71,6 +80,7 @@ test "citing the clue and citing another line read the same until the gap is men
     "look {id.floor.number()}",
     "study {id.label()}",
     "ask {id.label()}",
+    "clue {id.label()}",
     "journal",
     "map",
   ]

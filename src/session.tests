@@ -456,6 +456,17 @@ test "she says and prints the same, whatever the player has guessed or cited" (
   }
 }
 
+test "a game reads the same, however often the player asks for clues" (
+  seed: Int,
+  summers: [Summer; 3],
+) {
+  var asker = Session(seed), quiet = Session(seed)
+  for move in whole_game(summers) {
+    for id in asker.game.dig.evidence.gap_ids() { _ = asker.respond("clue {id.label()}") }
+    for line in lines_for(quiet, move) { expect asker.respond(line) == quiet.respond(line) }
+  }
+}
+
 test "a player who reads every clue rightly is never embarrassed, and beats her" (seed: Int) {
   var session = Session(seed), last_reply = ""
   for floors in [[1, 1, 2, 3, 3], [4, 4, 5, 5, 6], [7, 8, 8, 9, 9]] {

@@ -22,7 +22,7 @@ fn transcript(take session: Session) -> List<Text> {
   var lines = List<Text>()
   for id in evidence.gap_ids() {
     label = id.label()
-    lines.extend(["look {id.floor.number()}", "study {label}", "ask {label}"])
+    lines.extend(["look {id.floor.number()}", "study {label}", "ask {label}", "clue {label}"])
     for reading in evidence.damage_at(id).question.readings() {
       lines.extend(["{label} {reading.word}", "{label} {reading.word[..2]}Z{reading.word[3..]}"])
     }

@@ -53,3 +53,13 @@ expect_text '"The floor reads HE[...]. Keep those letters, and fill the gap." Re
 } | "$PROGRAM" --town 7 > out
 expect_text "Give the gap and a line's number"
 expect_text 'Footnote 1.5 is upheld, +7.'
+
+# A clue is told each of 20,000 times, after a gap's name of ten million letters has been refused.
+{
+  printf 'brush 1\nbrush 1\n1b pirates\npublish 1b\nwinter\nclue 1'
+  head -c 10000000 /dev/zero | tr '\0' 'b'
+  printf '\n'
+  yes 'clue 1b' | head -n 20000
+} | "$PROGRAM" --town 7 > out
+expect_text 'Which gap?'
+test "$(grep -cxF 'Its clue was line 1.5: WE BROUGHT THE HOLY FIRE IN A JAR' out)" -eq 20000
