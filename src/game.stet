@@ -114,6 +114,31 @@ pub fn Game.cite(edit self, id: GapId, line: LineId) -> List<Text> {
 pub type Clue = too_soon | no_clue | at(LineId)
 
 pub fn Game.clue_to(self, id: GapId) -> Clue {
+  claim succeeds == @dig.evidence.damage.has(id)
+
+  // An open gap's clue is told only for a word in print that its letters contradict, with no
+  // footnote.
+  claim if succeeds {
+    (result == :too_soon)
+      == (@dig.evidence.open_gap(id) is some(gap)
+        and not (@journal.article(:player, id) is some(mine)
+          and not gap.agrees_with(mine.reading.word())
+          and mine.footnote is none))
+  }
+
+  claim if succeeds and result != :too_soon {
+    if result is :at(line) {
+      @dig.secret_clue_to(id) == line
+    } else {
+      @dig.secret_clue_to(id) is none
+    }
+  }
+
+  // Once the gap is mended, it's the line that the winter names and that footnotes are judged by.
+  claim if succeeds and @dig.evidence.open_gap(id) is none {
+    if result is :at(line) { @dig.clue_to(id) == line } else { @dig.clue_to(id) is none }
+  }
+
   damage = @dig.evidence.damage.get(id) else fail NotOpen.not_uncovered
 
   // Any other answer would tell whether a footnote is the clue, which waits for the gap's mending.

@@ -70,6 +70,27 @@ fn describe_clue(clue: LineId, evidence: Evidence) -> Text {
 }
 
 pub fn clue_reply(game: Game, id: GapId) -> Text {
+  // The reply is no help where the player can still publish.
+  claim if game.dig.evidence.open_gap(id) is not none
+      and game.journal.article(:player, id) is none {
+    succeeds and result == "It's too soon for that."
+  }
+
+  // Nor does it tell whether a footnote is the clue, before the gap is mended.
+  claim if game.dig.evidence.open_gap(id) is not none
+      and (game.drafts.get(id)?.footnote is not none
+        or game.journal.article(:player, id)?.footnote is not none) {
+    succeeds and result == "It's too soon for that."
+  }
+
+  // A reply is one of three set sentences, unless it's about a line that has been uncovered.
+  claim if succeeds {
+    result == "It's too soon for that."
+      or result == "That gap has no clue."
+      or result == "Its clue is still under the soil."
+      or (game.clue_to(id) is :at(line) and game.dig.evidence.line_at(line) is not none)
+  }
+
   match game.clue_to(id) {
     :too_soon => "It's too soon for that."
     :no_clue => "That gap has no clue."

@@ -198,6 +198,9 @@ table explain(reason: NotOpen) -> Str {
 }
 
 fn Session.obey(edit self, edit page: Page, order: Command) {
+  // Asking for a clue leaves the days, the pencil, the journal and her evidence as they were.
+  claim if order is :clue(_) { identical(self, old self) }
+
   match order {
     :help => help(edit page)
     :map => view.site_plan(edit page, @game)
