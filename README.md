@@ -28,6 +28,7 @@ It reads and prints whole lines. A game is one sitting, and nothing is saved.
 | `restore 1a hermes`, `erase 1a` | pencil a word in, or rub it out |
 | `cite 1a 1.2` | give the word in pencil at 1a a footnote: floor 1, line 2 |
 | `publish 1a`, `publish all` | put what's in pencil into print, for good |
+| `clue 1a` | ask which line hinted at a gap, unless it's too soon |
 | `journal` | see what's in print, and the score |
 | `winter` | end the season, and sieve for fragments |
 | `help`, `quit` | |
@@ -48,6 +49,13 @@ A footnote is printed with its word, and stakes as many points again. It's uphel
 the word is confirmed and the line is its clue. With any other line, or a word that's contradicted,
 it loses them. You learn a gap's clue in the winter that mends it, if you've uncovered that line. To
 make Dr. Quarrie admit that you read the floors, finish ahead with at least five footnotes upheld.
+
+To learn what you missed, type `clue 1a`. It takes no day, and you can ask as often as you like. It
+answers about any mended gap, and about one where a fragment has embarrassed a word that you
+published. If that word had a footnote, you have to wait until the gap is mended, since nothing tells
+you before then whether a footnote is the clue. A word that was only in pencil doesn't count, and nor
+does one of Dr. Quarrie's. You're told the line, or that the gap has no clue, or that its clue is
+still under the soil, in which case you can brush it clear and ask again.
 
 src/buried.stet has the floors' text and clues, so it spoils the game. So do the tests.
 
@@ -99,8 +107,16 @@ The proofs cover the moves that finish. That no move crashes the game is only te
   passes to a different word. It's printed with its word. Dr. Quarrie prints none.
 - A footnote is upheld, and wins, exactly when the fragments spell its word and its line is the gap's
   clue. Otherwise it loses once its word is decided. Which line is a gap's clue is only tested.
-- Until a gap is mended, the dig names no clue for it, and a footnote has the same fate, stake and
-  score whichever line it cites. That the screens give nothing else away is only tested.
+- Until a gap is mended, a footnote there has the same fate, stake and score whichever line it cites,
+  and `clue` says only that it's too soon. That the screens give nothing else away is only tested.
+
+**Asking for a clue**
+- An uncovered gap's clue is held back exactly when the gap isn't mended, unless its letters
+  contradict a word that you published there with no footnote. So wherever you can still publish,
+  the reply is that it's too soon.
+- While a gap's clue is buried, the reply is a set sentence, with no line's number or words. Finding
+  a line by its number, and the reply that quotes one, are only tested.
+- Asking leaves the days, the pencil, the journal and Dr. Quarrie's evidence as they were.
 
 **The journal**
 - Nothing in print, word or footnote, is changed or withdrawn, and an author prints at most once on
@@ -112,8 +128,8 @@ The proofs cover the moves that finish. That no move crashes the game is only te
   what's at stake, twice over with a footnote.
 
 The build also refuses any code but the dig's that reads the buried text, the true words or where
-the clues lie. Nor may Dr. Quarrie's code, or the code that draws a floor or a report, dig in a copy
-of the site.
+the clues lie, and only the game's rules may ask the dig for an unmended gap's clue. Nor may
+Dr. Quarrie's code, or the code that draws a floor or a report, dig in a copy of the site.
 
 ## What's only tested
 - That each word of capitals that a screen shows outside brackets survives in the very place that the
@@ -122,9 +138,9 @@ of the site.
   model, which never sees a guess (src/argument.tests).
 - That towns which have yielded the same finds show the same floors, close-ups, replies and articles,
   although their lost words differ (src/towns.tests).
-- That the journal, the winter's verdicts and clues, the errata and the parting words agree with a
-  score that's kept by hand (src/score.tests), and that five upheld footnotes convince her where four
-  don't (src/footnotes.tests).
+- That the journal, the winter's verdicts and clues, the replies to `clue`, the errata and the parting
+  words agree with a score that's kept by hand (src/score.tests), and that five upheld footnotes
+  convince her where four don't (src/footnotes.tests).
 - That `cite`, `publish` and `erase` act on the gap that you named, that what the game says of the
   pencil is true, and that `winter` warns you first (src/pencil.tests).
 - That citing a gap's clue and citing another line give the same screens, but for the line itself,

@@ -73,7 +73,7 @@ test "a fresh gap always has a rival reading" (seed: Int) {
   }
 }
 
-test "nine gaps have a clue, and none is told before its gap is mended" (seed: Int) {
+test "nine gaps have a clue, and a winter can name none before its gap is mended" (seed: Int) {
   var dig = Dig.new(seed)
   while not dig.is_finished {
     for floor in Floor.all {

@@ -31,7 +31,7 @@ const commands = [
   ("cite 1a 1.2", "footnote the word in pencil at 1a with line 1.2"),
   ("erase 1a", "rub out a pencilled word"),
   ("publish 1a", "print a pencilled word, for good (or 'publish all')"),
-  ("clue 1a", "ask which line you missed, once it's too late to cite it"),
+  ("clue 1a", "ask which line hinted at gap 1a, unless it's too soon"),
   ("journal", "see what's in print, and whose reputation is higher"),
   ("winter", "end the season, and sieve the spoil for fragments"),
   ("quit", "go home. Nothing is saved"),
