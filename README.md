@@ -60,76 +60,76 @@ still under the soil, in which case you can brush it clear and ask again.
 src/buried.stet has the floors' text and clues, so it spoils the game. So do the tests.
 
 ## What's proved
-The proofs cover the moves that finish. That no move crashes the game is only tested.
+The proofs are about the game's rules. Throughout, it's only tested that your command reaches the
+right rule, that the screen reports the result truly, and that no move crashes the game.
+Which line is each gap's clue, and finding a line by its number, are only tested too.
 
 **The floors**
 - No move changes a passage that's been uncovered, or a letter that survives in a damaged word.
 - A restoration is written as the surviving letters with the restored ones between them in brackets.
 - In the drawing of a floor, a whole word is written as it survives. A damaged one begins and ends
   with its own surviving letters, with brackets between them, and your pencilled letters go inside.
-  Putting those words on the screen, and the brackets on the other screens, are only tested.
+  The brackets on the other screens are only tested.
 
 **Restoring**
-- A restoration is accepted exactly when it's made of capitals, is within one stone of the gap's
-  width and suits the strokes, in an open gap where you aren't yet in print. A word in pencil still
-  passes that test after fragments have come. The table of letter widths, and which letters suit a
-  stroke, are only tested.
+- In an unmended gap where you haven't published, a restoration is accepted exactly when it's all
+  letters, is within one stone of the gap's width and suits the strokes. The letters' widths, and
+  which letters suit a stroke, are only tested.
 - A word that keeps the surviving letters and passes that test is pencilled in, as that very word.
-- Once your brackets have been read as giving a whole word, as in `he[cate]`, that very word is
-  pencilled in, or else what's in pencil stays as it was. Reading the brackets is only tested.
+- If you mark a whole word with brackets, as in `he[cate]`, either that very word is pencilled in or
+  nothing in pencil changes. Reading the brackets is only tested.
 - Restoring, citing, erasing or publishing one gap leaves what's in pencil elsewhere as it was. A
-  winter rubs out no word that still fits.
+  winter keeps just the pencilled words that still fit. That brushing leaves your pencilled words and
+  footnotes alone is only tested.
 - If the word that was really there fits its gap before a winter, then afterward it still fits, or
   the fragments spell it. That it fits when the gap is first uncovered is only tested.
 
 **Dr. Quarrie**
 - Restoring, citing, erasing and publishing leave the evidence as it was.
-- In two games with the same evidence, uncovered in the same order, she gives the same reply to
-  `ask`. She also gives the same refusal, or the same rivals and closing remark, to `restore`. That
-  holds whatever is still buried, whatever you've cited, and whatever either of you has guessed
-  elsewhere. It leaves out her aside that a guess in another gap is no help, which does depend on
-  the guesses.
+- Her replies to `ask` and her arguments over `restore` depend only on what's been uncovered, and in
+  what order. Nothing buried, cited or guessed in another gap can sway them. The one exception is her
+  aside that the same guess in another gap is no help.
 - Her parallels for a word are the places where it survives whole: none is invented or missed, and
   each has the right floor.
-- She reads a place's neighbors as far as the next gap or the line's end, and counts those that match
-  as far as they do. That she sets the right two places side by side is only tested.
+- To compare a parallel with a gap, she counts the matching words on each side, and stops at the first
+  difference, hole or line's end. That she compares the right two places is only tested.
 - She considers each of her readings that fits, and ranks them by a point for each parallel and one
   for each shared neighbor. She's convinced exactly when one has more points than every other, or is
   the only one.
-- Each winter she prints only what the evidence had convinced her of before the sieving, and leaves
-  no such gap without an article of hers.
+- Each winter she prints just the readings that she was convinced of before the sieving, on the gaps
+  where she hasn't yet published.
 
 **Footnotes**
 - A line is accepted exactly when a word is in pencil there, and the line is uncovered, has no hole
   and doesn't have that word whole. It then becomes the word's footnote. A refusal changes nothing.
-  Finding a line by its number, and which reason is given for a refusal, are only tested.
-- A pencilled footnote stays for as long as its word does, unless you cite another line, and never
-  passes to a different word. It's printed with its word. Dr. Quarrie prints none.
+  Which reason is given for it is only tested.
+- A pencilled footnote stays with its word through a winter, a refusal or the same word typed again,
+  and never passes to a different word. It's printed with its word. Dr. Quarrie prints none.
 - A footnote is upheld, and wins, exactly when the fragments spell its word and its line is the gap's
-  clue. Otherwise it loses once its word is decided. Which line is a gap's clue is only tested.
-- Until a gap is mended, a footnote there has the same fate, stake and score whichever line it cites,
-  and `clue` says only that it's too soon. That the screens give nothing else away is only tested.
+  clue. Otherwise it loses once its word is confirmed or embarrassed.
+- Until its gap is mended, a footnote has the same fate, stake and score whichever line it cites.
+  That the screens don't give away whether it's the clue is only tested.
 
 **Asking for a clue**
-- An uncovered gap's clue is held back exactly when the gap isn't mended, unless its letters
-  contradict a word that you published there with no footnote. So wherever you can still publish,
-  the reply is that it's too soon.
-- While a gap's clue is buried, the reply is a set sentence, with no line's number or words. Finding
-  a line by its number, and the reply that quotes one, are only tested.
+- `clue` says only that it's too soon wherever you can still publish, and on any unmended gap where
+  you have a footnote.
+- A gap's clue is due exactly when the gap is mended, or a fragment contradicts a word that you
+  published there with no footnote. That the reply then names the right line, or rightly says that
+  the clue is buried or that there's none, is only tested.
+- While a gap's clue is buried, the reply has no line's number or words.
 - Asking leaves the days, the pencil, the journal and Dr. Quarrie's evidence as they were.
 
 **The journal**
 - Nothing in print, word or footnote, is changed or withdrawn, and an author prints at most once on
   each gap.
-- A word is judged confirmed exactly when the mended word is the same, and embarrassed exactly when
-  it disagrees with the letters found.
-- A reputation is a point for each bracketed letter of that author's confirmed words, less one for
-  each of the embarrassed ones. A footnote wins or loses as many again. The letters of the rest are
-  what's at stake, twice over with a footnote.
+- A word is confirmed exactly when the fragments spell it, and embarrassed exactly when it disagrees
+  with the letters found.
+- Each bracketed letter wins its author a point if the word is confirmed, loses one if it's
+  embarrassed, and is at stake until then. A footnote wins, loses or stakes as many again.
 
-The build also refuses any code but the dig's that reads the buried text, the true words or where
-the clues lie, and only the game's rules may ask the dig for an unmended gap's clue. Nor may
-Dr. Quarrie's code, or the code that draws a floor or a report, dig in a copy of the site.
+The build also keeps the code from peeking. Only the digging code may read the buried text, the true
+words or where the clues lie, and only the game's rules may ask it for an unmended gap's clue. Neither
+Dr. Quarrie nor a floor's drawing or a report can look ahead by digging in a copy of the site.
 
 ## What's only tested
 - That each word of capitals that a screen shows outside brackets survives in the very place that the
