@@ -1,5 +1,35 @@
 # Reviews
 
+## 2027-01-08, a second look, at what the review below left out
+No bug found. The four points in that review are still open.
+
+### For the owner to decide
+Both of these follow from the rules in NOTES.md, and both spoil the game a little.
+
+1. **She can be beaten without reading a floor.** A script typed `ask` on each gap, once a season, and
+   published her own choice if a stock phrase fitted or she could find no rival. Otherwise it waited
+   for a fragment. It won 483 of 500 towns, since she prints on thin evidence and it doesn't. Her
+   "You've won" allows for that. But a clue has the same number in every town, and by also citing six
+   numbers from an earlier game, the script got "You read them" in 413 of the 500.
+2. **In nine of the 18 gaps, a stroke or the lack of one can give the word away** to somebody who has
+   played before. In `--town 7`, `brush 2`, `study 2a` shows no stroke, and she takes all three
+   readings as equal. But in 10,000 towns, 2a with no stroke was always SILVER. It's the same at 3a,
+   4a, 5b, 8a and 8b, and with a stroke at the right edge of 1b, 2b or 3b. Each happens in a third of
+   towns. A stroke is meant to leave two readings standing, and to her it does.
+
+### What was tried
+- Her words, against a model that knows her readings and otherwise only the screens, in 1,000 games
+  brushed in random order. It checked 100,000 `ask`s and 289,000 `restore`s, some with words from other
+  floors: each citation, measurement, rival and closing remark, and each winter's articles.
+- The drawings in those games: 100,000 close-ups for scale and lettering, and that no floor's
+  surviving letters changed from one day to the next.
+- 10,000 towns, which had 9,999 different histories. Each reading is true in about a third, no two
+  questions go together, gaps that share a word agree, and the closing history matches the fragments.
+- A real terminal: backspace, arrow keys, pasted lines, Ctrl-D within a line and after one, Ctrl-C,
+  stopping and resuming, and the resize signal. Also input that comes a byte at a time, a byte-order
+  mark, and output to a full device.
+- Publishing twice, erasing what's in print, a word of 13 letters, and a last season with no digging.
+
 ## 2027-01-08, after `clue` was added
 No bug found.
 
