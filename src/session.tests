@@ -276,6 +276,17 @@ test "a mistyped command between two winters doesn't use up the warning" {
     .starts_with("Still in pencil: 1a.")
 }
 
+const undug_warning =
+  "You haven't dug this season, and its 5 days would be lost. Type 'winter' again to go on."
+
+test "one winter too many costs neither the season nor the chance to publish" {
+  warned = ["brush 1", "winter", "winter"]
+  expect play(warned, town: 7) == undug_warning
+  expect play(warned + ["map"], town: 7).starts_with("Season 2 of 3, with 5 days")
+  expect play(warned + ["1a hecate", "publish 1a"], town: 7).starts_with("HE[CATE] goes to the")
+  expect play(warned + ["brush 4", "winter"], town: 7).contains("Season 3 of 3, with 5 days")
+}
+
 test "a published guess is no more a parallel than a pencilled one" {
   reply = play(["brush 2", "brush 3", "2b law", "publish 2b", "3b law"])
   expect reply.contains("Yours [LAW] No parallel") and reply.contains("no use pointing at 2b")
