@@ -1,8 +1,10 @@
 // Keeps a note of what's in pencil as a player could, from what the game announces. Both the game's
-// own pencil and all that it says about it have to agree with those notes.
+// own pencil and all that it says about it have to agree with those notes. So do its warnings.
 import ./command { Mistake }
 import ./floors { Floor, GapId }
-import ./session { Move, Session, Spot, example_command, game_of, lines_for, unwrapped }
+import ./session {
+  Move, Session, Spot, example_command, game_of, lines_for, undug_warning, unwrapped,
+}
 
 // Unlike a Move, the others may name any gap on the site, even one that's buried, mended or in
 // print.
@@ -37,6 +39,7 @@ type Player {
   session: Session,
   pencil: Map<Text, Text> = Map(),
   footnotes: Map<Text, Text> = Map(),
+  has_dug: Bool = false,  // this season
   last_reply: Text = "",
 }
 
@@ -100,13 +103,29 @@ fn Player.check_publication(edit self, wanted: Str, reply: Str) {
   }
 }
 
-fn Player.check_winter(edit self, reply: Str) {
-  // No season ends over a pencilled word unless the very last reply warned of it.
-  warning = "Still in pencil: {@pencil.keys().sorted().join(" ")}."
-  is_warning_due = not @pencil.is_empty() and not @last_reply.starts_with(warning)
-  expect reply.starts_with(warning) == is_warning_due
-  expect reply.contains("Winter.") == not is_warning_due
-  if is_warning_due { return }
+// No season ends undug, or over a pencilled word, unless the very last reply warned of it.
+fn Player.due_warning(self) -> Text? {
+  if @pencil.is_empty() and @has_dug { return none }
+  labels = @pencil.keys().sorted().join(" ")
+  warning: Text = if @pencil.is_empty() {
+    undug_warning
+  } else {
+    "Still in pencil: {labels}. Type 'publish all', or 'winter' again to go on."
+  }
+
+  if @last_reply == warning { none } else { warning }
+}
+
+fn Player.check_winter(edit self, reply: Str, earlier: Session) {
+  if @due_warning() is some(warning) {
+    expect reply == warning
+    expect game_of(@session) == game_of(earlier) and not @session.is_over
+    return
+  }
+
+  expect reply.contains("Winter.")
+  expect not reply.contains("Still in pencil") and not reply.contains("You haven't dug")
+  @has_dug = false
 
   before = @pencil.size
   evidence = game_of(@session).dig.evidence
@@ -121,13 +140,15 @@ fn Player.check_winter(edit self, reply: Str) {
 
 fn Player.enter(edit self, line: Str) {
   if @session.is_over { return }
+  earlier = @session
   reply = unwrapped(@session.respond(line))
   match line.words().list() {
     _ if Mistake.all.any(mistake => mistake.advice == reply) => {}
     ["erase", label] => @check_erasure(label, reply)
     ["cite", label, number] => @check_citation(label, number, reply)
     ["publish", wanted] => @check_publication(wanted, reply)
-    ["winter"] => @check_winter(reply)
+    ["brush", _] => if reply.starts_with("Floor ") { @has_dug = true }
+    ["winter"] => @check_winter(reply, earlier)
     [label, _] | ["restore", label, _] => @note_restoration(label, reply)
     else => {}
   }
@@ -164,4 +185,14 @@ test "the pencil, and what's said of it, agree with the player's own notes" (
   for line in opening { player.enter(line) }
   for line in ["cite 1b 1.2", "cite 2b 2.2"] { player.enter(line) }
   for step in steps { player.take_step(step) }
+}
+
+test "winter warns just when it should, in a game that begins with nothing dug" (
+  seed: Int,
+  steps: List<Step>,
+) {
+  var player = Player { session: Session(seed) }
+  for step in steps { player.take_step(step) }
+  for _ in 0..6 { player.enter("winter") }
+  expect player.session.is_over
 }

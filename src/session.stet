@@ -2,6 +2,7 @@
 part impartial
 
 import ./command { Command }
+import ./dig { days_per_season }
 import ./ending
 import ./floors { Floor, GapId, LineId }
 import ./game { CannotCite, Game, NotOpen }
@@ -223,7 +224,23 @@ fn Session.obey(edit self, edit page: Page, order: Command) {
   }
 }
 
+spec fn Session.is_in_season_of(self, earlier: Session) -> Bool {
+  @game.dig.season == earlier.game.dig.season
+    and @game.dig.is_finished == earlier.game.dig.is_finished
+}
+
 pub fn Session.respond(edit self, line: Str) -> Text {
+  // No season ends with all its days unspent, or with a word in pencil, unless there was a warning.
+  claim if (old @game.dig.days_left == days_per_season or not (old @game.drafts).is_empty())
+      and not old @is_warned {
+    @is_in_season_of(old self)
+  }
+
+  // A warning lasts for one reply, and changes nothing in the game.
+  claim if @is_warned {
+    not old @is_warned and identical(@game, old @game) and @is_over == old @is_over
+  }
+
   order = command.parse(line) catch mistake {
     @is_warned = false
     return mistake.advice

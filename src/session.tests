@@ -276,7 +276,7 @@ test "a mistyped command between two winters doesn't use up the warning" {
     .starts_with("Still in pencil: 1a.")
 }
 
-const undug_warning =
+pub const undug_warning =
   "You haven't dug this season, and its 5 days would be lost. Type 'winter' again to go on."
 
 test "one winter too many costs neither the season nor the chance to publish" {
