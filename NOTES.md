@@ -18,6 +18,7 @@
 12. On a gap where I can still publish, `clue` gives the same reply whether or not the gap has a clue.
 13. `clue` never gives the number or the words of a line that's still buried.
 14. Asking for a clue changes no day, no pencilled word and no score, and nothing that my colleague argues or publishes.
+15. A season in which I've spent no day never ends unless the reply just before warned me, and a warning changes nothing in the game.
 
 ## Other rules
 - For now a game is one sitting, and nothing is saved.
@@ -37,7 +38,8 @@
 - At the end of each season, before the sieving, she publishes on each gap where one reading leads or is the only one left. Like the player, she prints once on a gap.
 - A gap gets a third of its letters, rounded down, in the first winter after it's uncovered, and the rest in the next. The third winter fills every uncovered gap, and ends the game. A first fragment may leave only one of her readings.
 - A stroke survives at a gap's edge only if it leaves at least two of her readings standing.
-- A pencilled word is rubbed out if a fragment contradicts it or fills its gap. So `winter` has to be typed twice in a row while anything is in pencil. Any line between the two, even a mistyped one, brings the warning back. A blank line is ignored.
+- A pencilled word is rubbed out if a fragment contradicts it or fills its gap.
+- `winter` has to be typed twice in a row while anything is in pencil, or if I've spent no day this season. If both hold, only the pencil is mentioned, and two are still enough. A refused `brush` spends no day. Any line between the two, even a mistyped one, brings the warning back. A blank line is ignored.
 - Each drawn line has a number, such as 1.2: the floor, then the line, counted from the panel's top on through the border. Nine gaps each have one line that hints at their word, which is their clue.
 - `cite` gives a word in pencil a footnote, in place of any earlier one, and takes no day. She copies out the line, always with the same remark.
 - A refused `cite` changes nothing, and gives the first reason that applies: it isn't a gap and then a line's number (two digits, each 1 to 9, around a dot); the gap is buried, mended or published by me; nothing is pencilled there; the line is buried or doesn't exist, which get the same reply; the line has an unmended gap, whoever has guessed at it; the line has my word whole.

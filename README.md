@@ -38,6 +38,9 @@ or `cate`. With letters outside brackets, as in `he[cate]`, it's always the whol
 to keep the letters that survive. A short word may be taken for the missing letters, so that `hera`
 gives HE[HERA]: read what's pencilled in before you publish it.
 
+If anything is in pencil, or you haven't dug this season, `winter` only warns you. Type it again
+straight away to go on.
+
 Each letter that you publish in brackets wins a point if the word is confirmed, and loses one if
 it's contradicted. Waiting for fragments is safer, but leaves fewer letters to win.
 
@@ -119,6 +122,11 @@ Which line is each gap's clue, and finding a line by its number, are only tested
 - While a gap's clue is buried, the reply has no line's number or words.
 - Asking leaves the days, the pencil, the journal and Dr. Quarrie's evidence as they were.
 
+**Winter**
+- A season with all five of its days left, or with a word in pencil, doesn't end unless the line just
+  before was a `winter` that was held back. One that's held back changes nothing in the game. That it
+  prints the warning, that the second one goes on, and the counting of days are only tested.
+
 **The journal**
 - Nothing in print, word or footnote, is changed or withdrawn, and an author prints at most once on
   each gap.
@@ -142,7 +150,7 @@ Dr. Quarrie nor a floor's drawing or a report can look ahead by digging in a cop
   words agree with a score that's kept by hand (src/score.tests), and that five upheld footnotes
   convince her where four don't (src/footnotes.tests).
 - That `cite`, `publish` and `erase` act on the gap that you named, that what the game says of the
-  pencil is true, and that `winter` warns you first (src/pencil.tests).
+  pencil is true, and that `winter` warns you just when it should (src/pencil.tests).
 - That citing a gap's clue and citing another line give the same screens, but for the line itself,
   until that gap is mended (src/secrecy.tests).
 - That fragments do turn up each winter, and that the last one fills every uncovered gap.

@@ -11,7 +11,7 @@ fn play(commands: Str) -> Text {
 
 test "a mended gap's entry ends with its clue, if it has one" {
   expect not play("brush 1, brush 1, winter").contains("clue")
-  expect play("brush 1, brush 1, winter, winter").contains("""
+  expect play("brush 1, brush 1, winter, winter, winter").contains("""
       1a  The last pieces turn up, and the word is HECATE.
 
       1b  The last pieces turn up, and the word is PRIESTS.
@@ -58,7 +58,7 @@ test "a gap that's buried, mended, in print or blank is refused before its line 
   (before, reply) = each(
     ("map", "No such gap has been uncovered."),
     (
-      "brush 1, winter, winter",
+      "brush 1, winter, winter, winter",
       "Fragments have filled that gap, so there's nothing left to guess.",
     ),
     (
@@ -86,18 +86,19 @@ test "a refused line is explained, and leaves the earlier footnote" {
 }
 
 test "a line with a hole is refused for that, even if it has the word too" {
-  expect play("winter, brush 4, brush 5, 4a watch, cite 4a 5.3").contains("has a hole in it")
+  expect play("winter, winter, brush 4, brush 5, 4a watch, cite 4a 5.3")
+    .contains("has a hole in it")
 }
 
 test "a mended line can be cited, unless it has the word" {
-  mended = "brush 2, winter, winter, brush 3"
+  mended = "brush 2, winter, winter, winter, brush 3"
   expect play("{mended}, 3b lot, cite 3b 2.4") == only_a_parallel
   expect play("{mended}, 3a people, cite 3a 2.1")
     .starts_with("Dr. Quarrie copies out line 2.1: PHILO MADE HIS FORTUNE IN SILVER\n")
 }
 
 test "only the whole word makes a parallel, though fragments have supplied part of it" {
-  expect play("winter, brush 4, 4a lands, cite 4a 4.3").contains("THE ISLANDS\n")
+  expect play("winter, winter, brush 4, 4a lands, cite 4a 4.3").contains("THE ISLANDS\n")
   expect play("brush 1, brush 2, winter, 1a cate, cite 1a 2.3") == only_a_parallel
 }
 
@@ -170,7 +171,7 @@ test "a footnote falls as soon as its word is embarrassed, even if it's the clue
 }
 
 test "a confirmed word's footnote is upheld only if it's the clue to that gap" {
-  expect play("{four_footnotes}, winter, winter").contains("""
+  expect play("{four_footnotes}, winter, winter, winter").contains("""
       1a  The last pieces turn up, and the word is HECATE.
           You: [HECATE] is confirmed, +6.
           Footnote 1.2 is beside the point, -6.
@@ -200,7 +201,7 @@ test "a confirmed word's footnote is upheld only if it's the clue to that gap" {
 
     Reputations: you -2, Dr. Quarrie 27.
     """)
-  expect play("{four_footnotes}, winter, winter, journal").contains("""
+  expect play("{four_footnotes}, winter, winter, winter, journal").contains("""
       1b  You: [PIRATES] is an embarrassment, -7.
           Footnote 1.5 falls with the word, -7.
       1b  Dr. Quarrie: PR[IESTS] is confirmed, +5.
@@ -215,13 +216,13 @@ const four_clues =
     + " 4a wreck, cite 4a 4.5, 6a death"
 
 test "a lead with five upheld footnotes convinces her, and one with four doesn't" {
-  expect play("{four_clues}, cite 6a 4.3, publish all, winter, winter").ends_with("""
+  expect play("{four_clues}, cite 6a 4.3, publish all, winter, winter, winter").ends_with("""
     Reputations: you 58, Dr. Quarrie 25.
 
     Dr. Quarrie shuts her card index. "You read them," she says. "As if somebody
     had meant something." That spring a book arrives, dedicated TO MY [FRIEND].
     """)
-  expect play("{four_clues}, cite 6a 6.3, publish all, winter, winter").ends_with("""
+  expect play("{four_clues}, cite 6a 6.3, publish all, winter, winter, winter").ends_with("""
     Reputations: you 48, Dr. Quarrie 25.
 
     "You've won," says Dr. Quarrie, "though I seldom heard why."
@@ -230,7 +231,7 @@ test "a lead with five upheld footnotes convinces her, and one with four doesn't
 
 test "five upheld footnotes are no use without the lead" {
   blunders = "1a herzes, cite 1a 1.2, 2b lzt, cite 2b 1.2, 3b lzt, cite 3b 1.2, 4b fevzr, cite 4b 1.2, 6b fevzr, cite 6b 1.2"
-  reply = play("{four_clues}, cite 6a 4.3, {blunders}, publish all, winter, winter")
+  reply = play("{four_clues}, cite 6a 4.3, {blunders}, publish all, winter, winter, winter")
   expect reply.ends_with("for holding\nthe ruler.")
 }
 
@@ -243,7 +244,7 @@ const miners = "Its clue was line 3.2: PHILO AND HIS MINERS MUST RINSE FIRST"
 test "asking for a clue takes exactly one gap, which has to be uncovered" {
   expect play("brush 1, {each("clue", "clue 1", "clue 1a 1b", "clue 1.5", "clue all")}")
     == "Which gap? Give its floor and its letter, as in 1a."
-  expect play(each("clue 1b", "brush 1, clue 1c", "brush 1, winter, winter, clue 2a"))
+  expect play(each("clue 1b", "brush 1, clue 1c", "brush 1, winter, winter, winter, clue 2a"))
     == "No such gap has been uncovered."
 }
 
@@ -253,13 +254,13 @@ test "it's too soon to ask about a gap that can still be published, whether or n
 }
 
 test "a mended gap's clue is told as often as it's asked for, once that line is uncovered" {
-  mended = "brush 2, winter, winter"
+  mended = "brush 2, winter, winter, winter"
   expect play("{mended}, clue 2a") == under_the_soil
   expect play("{mended}, clue 2b") == no_clue
   expect play("{mended}, clue 2a, brush 3, {each("clue 2a", "clue 2a, CLUE 2A")}") == miners
   expect play("{mended}, brush 3, clue 3a") == too_soon
-  expect play("brush 1, winter, winter, clue 1b") == under_the_soil
-  expect play("brush 1, winter, winter, brush 1, clue 1b") == holy_fire
+  expect play("brush 1, winter, winter, winter, clue 1b") == under_the_soil
+  expect play("brush 1, winter, winter, winter, brush 1, clue 1b") == holy_fire
 }
 
 test "asking for a clue takes no day, and brings back the warning about the pencil" {
@@ -289,11 +290,11 @@ test "it's too soon to ask while my published word stands, right or wrong" {
   expect play("brush 1, brush 1, 1a nereus, 1b priests, publish all, winter, clue 1b") == too_soon
   standing = "brush 2, brush 3, 2a copper, publish 2a, winter"
   expect play("{standing}, clue 2a") == too_soon
-  expect play("{standing}, winter, clue 2a") == miners
+  expect play("{standing}, winter, winter, clue 2a") == miners
 }
 
 test "neither a pencilled word nor one of hers earns a clue by being contradicted" {
-  years = "winter, brush 4, brush 4, brush 6, 4a guard, winter, winter"
+  years = "winter, winter, brush 4, brush 4, brush 6, 4a guard, winter, winter"
   expect play(years)
     .contains("[GUARD] is an embarrassment, -5.\n      Your pencilled [GUARD] is rubbed out")
   expect play("{years}, clue 4a") == too_soon
@@ -308,7 +309,7 @@ test "an embarrassed word that has a footnote gets no answer until its gap is me
   fallen = "{brushed}, {id} {word}, cite {id} {line}, publish {id}, winter"
   expect play(fallen).contains("Footnote {line} falls with the word")
   expect play("{fallen}, clue {id}") == too_soon
-  expect play("{fallen}, winter, clue {id}") == reply
+  expect play("{fallen}, winter, winter, clue {id}") == reply
 }
 
 test "a footnote on another gap doesn't hold a clue back, even if it cites that line" {

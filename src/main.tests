@@ -20,6 +20,13 @@ test "odd input is shrugged off, and the end of input ends the game" with scenar
   })
 }
 
+test "a blank line between two winters doesn't bring the warning back" with scenarios {
+  scenarios.run(main, autostart: false, () => {
+    run = run_command("--town 7", input: "winter\n\n \nwinter\n")
+    expect run.stdout.count("You haven't dug") == 1 and run.stdout.contains("Season 2 of 3")
+  })
+}
+
 test "a town has to be a number" with scenarios {
   scenarios.run(main, autostart: false, () => { expect run_command("--town x").exit_code == 2 })
 }

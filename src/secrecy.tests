@@ -8,7 +8,7 @@ import ./session { Move, Session, Spot, game_of, lines_for }
 // A game in the given season, with its three panels clear, and the borders that have clues.
 fn dug_for_clues(seed: Int, season: Int) -> Session {
   var session = Session(seed)
-  for _ in 1..season { _ = session.respond("winter") }
+  for _ in 0..2 * (season - 1) { _ = session.respond("winter") }
   for floor in [[1, 1, 2, 3, 3], [4, 4, 5, 5, 6], [7, 8, 8, 9, 9]][season - 1] {
     _ = session.respond("brush {floor}")
   }

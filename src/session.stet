@@ -40,7 +40,7 @@ const commands = [
 
 pub type Session {
   game: Game,
-  is_warned: Bool = false,  // by the last reply, of drafts that winter would overtake
+  is_warned: Bool = false,  // by the last reply, of what winter would cost
   pub readonly is_over: Bool = false,
 }
 
@@ -172,11 +172,22 @@ fn Session.publish(edit self, edit page: Page, ids: [GapId]) {
   }
 }
 
+// Returns none if the season can end without the player being asked twice.
+fn winter_warning(game: Game) -> Text? {
+  if not game.drafts.is_empty() {
+    labels = game.drafts.keys().map(id => id.label()).sorted().join(" ")
+    return "Still in pencil: {labels}. Type 'publish all', or 'winter' again to go on."
+  }
+
+  if game.dig.days_left < days_per_season { return none }
+  "You haven't dug this season, and its {days_per_season} days would be lost. Type 'winter' again"
+    + " to go on."
+}
+
 fn Session.winter(edit self, edit page: Page) {
-  if not @game.drafts.is_empty() and not @is_warned {
+  if not @is_warned and winter_warning(@game) is some(warning) {
     @is_warned = true
-    labels = @game.drafts.keys().map(id => id.label()).sorted().join(" ")
-    return page.say("Still in pencil: {labels}. Type 'publish all', or 'winter' again to go on.")
+    return page.say(warning)
   }
 
   @is_warned = false
@@ -236,9 +247,12 @@ pub fn Session.respond(edit self, line: Str) -> Text {
     @is_in_season_of(old self)
   }
 
-  // A warning lasts for one reply, and changes nothing in the game.
+  // Only `winter` warns. A warning lasts for one reply, and changes nothing in the game.
   claim if @is_warned {
-    not old @is_warned and identical(@game, old @game) and @is_over == old @is_over
+    command.parse(line) == :winter
+      and not old @is_warned
+      and identical(@game, old @game)
+      and @is_over == old @is_over
   }
 
   order = command.parse(line) catch mistake {

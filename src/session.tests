@@ -168,14 +168,14 @@ test "asked about a gap, she tests each stock phrase against it" {
 }
 
 test "a stock phrase can also be too narrow, or ruled out by a fragment" {
-  expect play(["winter", "winter", "brush 7", "brush 7", "ask 7b"])
+  expect play(["winter", "winter", "winter", "winter", "brush 7", "brush 7", "ask 7b"])
     .contains("GO WITH THE GODS (floor 7): too narrow for this gap")
   expect play(["brush 1", "brush 2", "brush 2", "winter", "ask 1a"])
     .contains("THANKS BE TO FORTUNE (floor 2): the surviving letters rule it out here")
 }
 
 test "a stock phrase of the right width can be ruled out by the stroke" {
-  expect play(["winter", "brush 4", "brush 5", "ask 5a"])
+  expect play(["winter", "winter", "brush 4", "brush 5", "ask 5a"])
     .contains("TITUS MADE THIS (floor 4): it has the width, but not the stroke")
 }
 
@@ -194,7 +194,7 @@ test "winter tells each author how the fragments treat them" {
     "joins the edge: [...]TE You: [HERMES] is an embarrassment, -6. Dr. Quarrie: [HECATE] stands"
   )
   expect play(summer + ["look 1"]).contains("THANKS BE TO [..1a..]TE")
-  expect play(summer + ["winter"])
+  expect play(summer + ["winter", "winter"])
     .contains("the word is HECATE. Dr. Quarrie: [HECATE] is confirmed")
   expect play(summer + ["journal"]).contains("Reputations: you -6, Dr. Quarrie 0 (9 at stake).")
 }
@@ -255,7 +255,8 @@ test "a word that contradicts a fragment disturbs neither pencil nor print" {
 
 test "a gap that's in print or mended takes no new word" {
   expect play(["brush 1", "1a hermes", "publish 1a", "1a hecate"]).contains("live with it")
-  expect play(["brush 1", "winter", "winter", "1a hermes"]).contains("nothing left to guess")
+  expect play(["brush 1", "winter", "winter", "winter", "1a hermes"])
+    .contains("nothing left to guess")
   expect play(["brush 1", each("publish 1a", "publish all")]).contains("nothing in pencil")
 }
 
@@ -287,6 +288,27 @@ test "one winter too many costs neither the season nor the chance to publish" {
   expect play(warned + ["brush 4", "winter"], town: 7).contains("Season 3 of 3, with 5 days")
 }
 
+test "winter asks twice in any season with no day spent, and a refused brush isn't digging" {
+  season = each(1..=3)
+  undug = List.filled(2 * (season - 1), "winter") + [each("map", "brush 0", "look 1")]
+  expect play(undug + ["winter"]) == undug_warning
+  expect play(undug + ["winter", each("map", "wintr", "clue 1a"), "winter"]) == undug_warning
+  expect play(undug + ["winter", "winter"]).starts_with("Winter.")
+  expect play(undug + ["brush 1", "winter"]).starts_with("Winter.")
+  expect play(["winter", "brush 4", "winter"]) == undug_warning
+  expect play(["brush 1", "brush 1", "winter", "brush 1", "winter"]) == undug_warning
+}
+
+test "with a word in pencil and no day spent, the pencil's warning is the only one" {
+  pencilled = ["brush 1", "1b priests", "winter", "winter", "winter"]
+  expect play(pencilled, town: 7)
+    == "Still in pencil: 1b. Type 'publish all', or 'winter' again to go on."
+  expect play(pencilled + ["winter"], town: 7).contains("Season 3 of 3")
+  expect play(pencilled + ["publish all", "winter"], town: 7) == undug_warning
+  expect play(pencilled + ["publish all", "winter", "winter", "clue 1b"], town: 7)
+    == "Its clue is still under the soil."
+}
+
 test "a published guess is no more a parallel than a pencilled one" {
   reply = play(["brush 2", "brush 3", "2b law", "publish 2b", "3b law"])
   expect reply.contains("Yours [LAW] No parallel") and reply.contains("no use pointing at 2b")
@@ -297,11 +319,12 @@ test "she warns against a guess only if it's in another gap that's still open" {
   first_year = ["brush 1", "brush 2", "winter"]
   expect not play(first_year + ["2b lot"], town: 7).contains("no use pointing")
   expect play(first_year + ["brush 3", "3b lot"], town: 7).contains("no use pointing at 2b.")
-  expect not play(first_year + ["winter", "brush 3", "3b lot"], town: 7).contains("no use pointing")
+  expect not play(first_year + ["winter", "winter", "brush 3", "3b lot"], town: 7)
+    .contains("no use pointing")
 }
 
 test "the last winter tells the town's history, and what was wrongly printed" {
-  years = ["winter", "winter", "winter"]
+  years = ["winter", "winter", "winter", "winter", "winter"]
   wrong = play(["brush 1", "brush 2", "1a hermes", "1b clouds", "publish all"] + years)
   expect wrong.contains("HECATE The town kept the witch goddess's rites")
   expect wrong.contains("[HERMES] for 1a, so the guidebooks still say, \"The town's patron")
@@ -310,7 +333,7 @@ test "the last winter tells the town's history, and what was wrongly printed" {
 
   right = play(["brush 1", "1a hecate", "publish all"] + years)
   expect not right.contains("Erratum") and right.contains("I seldom heard why")
-  expect play(years).contains("never once wrong in print")
+  expect play(["winter"] + years).contains("never once wrong in print")
 }
 
 // The rest of these tests play whole games of generated moves, and check the rules in NOTES.md.
@@ -396,7 +419,11 @@ pub fn lines_for(session: Session, move: Move) -> List<Text> {
     :cite(spot, citation) => session.citation(spot, citation)
     :erase(spot) => if session.pick(spot) is some(id) { ["erase {id.label()}"] } else { [] }
     :publish_all => ["publish all"]
-    :winter => if session.game.drafts.is_empty() { ["winter"] } else { ["map", "winter", "winter"] }
+    :winter => if session.game.drafts.is_empty() and session.game.dig.days_left < 5 {
+      ["winter"]
+    } else {
+      ["map", "winter", "winter"]
+    }
   }
 }
 

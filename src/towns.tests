@@ -2,7 +2,7 @@
 // to say and print the same in both, although the words under the soil differ.
 import ./buried
 import ./evidence { Evidence }
-import ./session { Session, game_of }
+import ./session { Session, game_of, lines_for }
 
 // Also returns the evidence after each step, since what she has printed rests on what was known
 // then.
@@ -31,7 +31,10 @@ fn transcript(take session: Session) -> List<Text> {
   }
 
   var replies = (lines + ["journal", "map"]).map(line => session.respond(line))
-  replies.push(session.respond("winter").cut_text("Winter.").0)
+  for line in lines_for(session, :winter) {
+    replies.push(session.respond(line).cut_text("Winter.").0)
+  }
+
   replies
 }
 
@@ -52,14 +55,14 @@ const diggings = [
   "brush 1,winter",
   "brush 2,brush 2,brush 1",
   "brush 3,winter",
-  "winter,brush 4",
-  "winter,brush 4,brush 5",
-  "winter,brush 4,winter",
-  "winter,brush 6,brush 6",
-  "winter,winter,brush 7,brush 7",
-  "winter,winter,brush 8",
-  "winter,winter,brush 9",
-  "brush 1,winter,winter,brush 3",
+  "winter,winter,brush 4",
+  "winter,winter,brush 4,brush 5",
+  "winter,winter,brush 4,winter",
+  "winter,winter,brush 6,brush 6",
+  "winter,winter,winter,winter,brush 7,brush 7",
+  "winter,winter,winter,winter,brush 8",
+  "winter,winter,winter,winter,brush 9",
+  "brush 1,winter,winter,winter,brush 3",
 ]
 
 test "she says and prints the same in two towns whose uncovered evidence is the same" {

@@ -20,6 +20,7 @@ brush 4
 study 4a
 winter
 winter
+winter
 MOVES
 expect_text 'THANKS BE TO NEREUS (floor 2): it would fit here'
 expect_text '[POSEIDON] needs 31 stones'
@@ -49,7 +50,7 @@ expect_text '"The floor reads HE[...]. Keep those letters, and fill the gap." Re
 {
   printf 'brush 1\nbrush 1\n1b priests\ncite 1b 1.5\ncite 1b 1.'
   head -c 10000000 /dev/zero | tr '\0' '2'
-  printf '\npublish 1b\nwinter\nwinter\n'
+  printf '\npublish 1b\nwinter\nwinter\nwinter\n'
 } | "$PROGRAM" --town 7 > out
 expect_text "Give the gap and a line's number"
 expect_text 'Footnote 1.5 is upheld, +7.'
