@@ -81,6 +81,17 @@ test "a refused brushing says why" {
   expect play(["brush 1", "brush 1", "brush 1"]) == "That floor is as clean as it will ever be."
 }
 
+pub const no_days_for_border =
+  "The border is still buried, and this season has no days left to clear it."
+
+test "a buried border isn't offered for brushing once the days are spent" {
+  spent = ["brush 1", "brush 1", "brush 2", "brush 2", "brush 3"]
+  expect play(spent, town: 7)
+    .ends_with("wide. {no_days_for_border} Season 1 of 3, with 0 days of digging left.")
+  expect play(spent + ["look 3"], town: 7).ends_with("wide. {no_days_for_border}")
+  expect play(spent + ["winter", "look 3"], town: 7).ends_with("Another 'brush 3' would clear it.")
+}
+
 test "an accepted word appears on the floor in brackets, until it's erased" {
   expect play(["brush 1", "1a hermes"]).contains("[HERMES] needs 26 stones, and the gap has 25.")
   expect play(["brush 1", "1a hermes", "look 1"]).contains("THANKS BE TO [HERMES]")
