@@ -19,10 +19,12 @@
 13. `clue` never gives the number or the words of a line that's still buried.
 14. Asking for a clue changes no day, no pencilled word and no score, and nothing that my colleague argues or publishes.
 15. A season in which I've spent no day never ends unless the reply just before warned me, and a warning changes nothing in the game.
+16. A floor suggests another `brush` only when that `brush` would work.
 
 ## Other rules
 - For now a game is one sitting, and nothing is saved.
 - A season has five days and opens three floors, so one of its six panels and borders has to wait. Earlier floors stay open, and unused days are lost.
+- With no days left, a floor whose border is buried says that this season has none left to clear it.
 - Each gap lies within one word. Any letters that fit are accepted, even if they spell nothing, and either the whole word or just its missing letters may be typed.
 - A word may be one stone over or under the gap's width. One that contradicts a partial stroke is refused.
 - A word agrees with a gap if, with its brackets taken out, it has the surviving letters in their places and at least one letter more.

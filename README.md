@@ -153,6 +153,7 @@ Dr. Quarrie nor a floor's drawing or a report can look ahead by digging in a cop
   pencil is true, and that `winter` warns you just when it should (src/pencil.tests).
 - That citing a gap's clue and citing another line give the same screens, but for the line itself,
   until that gap is mended (src/secrecy.tests).
+- That a floor suggests another `brush` just when it would work (src/advice.tests).
 - That fragments do turn up each winter, and that the last one fills every uncovered gap.
 - That she never calls a word original if she has a parallel for it, or says that it's the wrong
   kind of word.

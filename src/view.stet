@@ -120,7 +120,13 @@ pub fn draw_floor(edit page: Page, game: Game, floor: Floor) {
   if not evidence.has(floor, :panel) {
     page.say("It's still under the soil.")
   } else if not evidence.has(floor, :border) {
-    page.say("The border is still buried. Another 'brush {floor.number()}' would clear it.")
+    page.say(
+      if game.dig.days_left == 0 {
+        "The border is still buried, and this season has no days left to clear it."
+      } else {
+        "The border is still buried. Another 'brush {floor.number()}' would clear it."
+      }
+    )
   }
 }
 
