@@ -276,6 +276,20 @@ test "publishing the wrong gap doesn't deny the word that's in pencil elsewhere"
     == "Nothing is pencilled there."
 }
 
+test "publishing a gap that's buried, in print or mended says which" {
+  printed = ["brush 1", "1a hecate", "publish 1a", each("map", "1b priests")]
+  expect play(printed + ["publish 1a"], town: 7)
+    == "Your reading of that gap is in print, and you'll have to live with it."
+  expect play(printed + [each("publish 4a", "publish 1c")], town: 7)
+    == "No such gap has been uncovered."
+
+  mended = printed[..] + ["erase 1b", "winter", "brush 4", "winter"]
+  expect play(mended + [each("publish 1a", "publish 1b")], town: 7)
+    == "Fragments have filled that gap, so there's nothing left to guess."
+  expect play(mended + [each("publish 4a", "publish all")], town: 7)
+    == "There's nothing in pencil to publish. Restore a gap first."
+}
+
 test "winter asks twice if there's something still in pencil" {
   pencilled = ["brush 1", "1a hermes", "winter"]
   expect play(pencilled).starts_with("Still in pencil: 1a.")
