@@ -58,13 +58,22 @@ fn drawn_line(take session: Session, number: Str) -> Text? {
   copy row[3..row.size - 5].trim()
 }
 
+// Returns the reply that's due to citing or publishing a gap that can take no word.
+fn why_closed(session: Session, label: Str) -> Text? {
+  game = game_of(session)
+  id = id_of(label)
+  if not game.dig.evidence.damage.has(id) { return "No such gap has been uncovered." }
+  if game.dig.evidence.open_gap(id) is none {
+    return "Fragments have filled that gap, so there's nothing left to guess."
+  }
+
+  if game.journal.article(:player, id) is none { return none }
+  "Your reading of that gap is in print, and you'll have to live with it."
+}
+
 // Returns a part of the reply that's due, or none if the line should be accepted.
 fn Player.objection(self, label: Str, line: Text?) -> Text? {
-  game = game_of(@session)
-  id = id_of(label)
-  if not game.dig.evidence.damage.has(id) { return "No such gap" }
-  if game.dig.evidence.open_gap(id) is none { return "Fragments have filled that gap" }
-  if game.journal.article(:player, id) is not none { return "live with it" }
+  if why_closed(@session, label) is some(reason) { return reason }
   word = @pencil.get(label) else return "Nothing is pencilled there."
   text = line else return "No such line"
   if text.has('[') { return "has a hole in it" }
@@ -90,7 +99,12 @@ fn Player.check_erasure(edit self, label: Str, reply: Str) {
   expect reply == if was_there { "Rubbed out." } else { "Nothing is pencilled there." }
 }
 
-fn Player.check_publication(edit self, wanted: Str, reply: Str) {
+fn Player.check_publication(edit self, wanted: Str, reply: Str, earlier: Session) {
+  if wanted != "all" and why_closed(earlier, wanted) is some(reason) {
+    expect reply == reason and game_of(@session) == game_of(earlier)
+    return
+  }
+
   labels = @pencil.keys().filter(label => wanted == "all" or wanted == label)
   expect reply.contains("nothing in pencil") == @pencil.is_empty()
   expect (reply == "Nothing is pencilled there.") == (labels.is_empty() and not @pencil.is_empty())
@@ -146,7 +160,7 @@ fn Player.enter(edit self, line: Str) {
     _ if Mistake.all.any(mistake => mistake.advice == reply) => {}
     ["erase", label] => @check_erasure(label, reply)
     ["cite", label, number] => @check_citation(label, number, reply)
-    ["publish", wanted] => @check_publication(wanted, reply)
+    ["publish", wanted] => @check_publication(wanted, reply, earlier)
     ["brush", _] => if reply.starts_with("Floor ") { @has_dug = true }
     ["winter"] => @check_winter(reply, earlier)
     [label, _] | ["restore", label, _] => @note_restoration(label, reply)
