@@ -46,6 +46,7 @@
 - `cite` gives a word in pencil a footnote, in place of any earlier one, and takes no day. She copies out the line, always with the same remark.
 - A refused `cite` changes nothing, and gives the first reason that applies: it isn't a gap and then a line's number (two digits, each 1 to 9, around a dot); the gap is buried, mended or published by me; nothing is pencilled there; the line is buried or doesn't exist, which get the same reply; the line has an unmended gap, whoever has guessed at it; the line has my word whole.
 - A pencilled footnote goes when its word goes: by `erase`, by a winter, or for a different word, when the reply says so. It stays through a refused word, the same word typed again, and a winter that its word survives.
+- Publishing one gap that's buried, mended or published by me gets the reply that `cite` gives there. Any other `publish` that prints nothing says that nothing is pencilled there or, if the pencil is empty, that there's nothing to publish.
 - A footnote is printed with its word, and stakes as many points again as the word has bracketed letters on that day. Once the word is confirmed, it's upheld if its line is the gap's clue, and otherwise it's beside the point and loses. It falls, and loses, as soon as the word is embarrassed. Until then it waits.
 - Wherever my word's fate is listed, its footnote's follows on the next line. Reputations include footnotes, and the errata don't. Dr. Quarrie has none.
 - When a gap that has a clue is mended, its entry in that winter's report ends with the clue's number and text, cited or not. If the clue is still buried, it says only that.

@@ -224,7 +224,10 @@ fn Session.obey(edit self, edit page: Page, order: Command) {
     :cite(id, line) => @cite(edit page, id, line)
     :clue(id) => page.say(report.clue_reply(@game, id))
     :erase(id) => page.say(if @game.erase(id) { "Rubbed out." } else { no_draft_there })
-    :publish(id) => @publish(edit page, [id])
+    :publish(id) => {
+      _ = @game.unpublished_gap(id)
+      @publish(edit page, [id])
+    }
     :publish_all => @publish(edit page, @game.dig.evidence.gap_ids())
     :journal => report.contents(edit page, @game)
     :winter => @winter(edit page)

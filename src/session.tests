@@ -272,8 +272,8 @@ test "a gap that's in print or mended takes no new word" {
 }
 
 test "publishing the wrong gap doesn't deny the word that's in pencil elsewhere" {
-  expect play(["brush 1", "1a hecate", each("publish 1b", "publish 2a")])
-    == "Nothing is pencilled there."
+  expect play(["brush 1", "1a hecate", "publish 1b"]) == "Nothing is pencilled there."
+  expect play(["brush 1", "1a hecate", "publish 2a"]) == "No such gap has been uncovered."
 }
 
 test "publishing a gap that's buried, in print or mended says which" {
