@@ -27,6 +27,13 @@ test "a blank line between two winters doesn't bring the warning back" with scen
   })
 }
 
+test "the usage is no wider than the game" with scenarios {
+  scenarios.run(main, autostart: false, () => {
+    usage = run_command("--help").stdout
+    expect usage.contains("--town NUMBER") and usage.lines().all(row => row.size <= 76)
+  })
+}
+
 test "a town has to be a number" with scenarios {
   scenarios.run(main, autostart: false, () => { expect run_command("--town x").exit_code == 2 })
 }

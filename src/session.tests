@@ -361,6 +361,37 @@ test "the last winter tells the town's history, and what was wrongly printed" {
   expect play(["winter"] + years).contains("never once wrong in print")
 }
 
+fn rows_of(lines: [Str]) -> List<Text> {
+  var session = Session(7), reply = ""
+  for line in lines { reply = session.respond(line) }
+  reply.lines().map(row => copy row)
+}
+
+test "the hint about restoring fits on one line" {
+  expect rows_of([each("restore", "restore 1a", "1a old man")])
+    == ["Give the gap and one word for it, as in 'restore 1a APOLLO'."]
+}
+
+test "the printer's receipt for a long word is wrapped" {
+  cited = ["brush 1", "1b iiiiiiiiiiiii", "cite 1b 1.2"]
+  receipt: List<Text> = [
+    "[IIIIIIIIIIIII] goes to the printer for 1b, citing 1.2, with 26 points at",
+    "stake.",
+  ]
+  expect rows_of(cited + ["publish 1b"]) == receipt
+  expect rows_of(cited + ["1a hecate", "publish all"])
+    == ["[HECATE] goes to the printer for 1a, with 6 points at stake."] + receipt
+}
+
+test "a refused word that's wider than a line runs on to the next" {
+  expect rows_of(["brush 1", "1a {"m".repeat(80)}"]) == [
+    "\"[{"M".repeat(74)}",
+    "MMMMMM]",
+    "needs 480 stones, and the gap has 25. Were you planning to move the wall?\"",
+    "Refused.",
+  ]
+}
+
 // The rest of these tests play whole games of generated moves, and check the rules in NOTES.md.
 // Other test files play such games too.
 
