@@ -3,7 +3,15 @@ import unicode/wrapping
 
 pub const columns = 76
 
+// The text never runs for more than 76 columns without starting a new line.
+pub spec fn fits_screen(text: [u8]) -> Bool {
+  every start in 0..text.size - 76 {
+    any at in start..=start + 76 { text[at] == '\n' }
+  }
+}
+
 pub type Page { lines: List<Text> = [] }
+  claim every line in @lines { line.size <= columns }
 
 pub fn Page.new() -> Page { Page {} }
 
@@ -28,7 +36,11 @@ pub fn Page.say(edit self, text: Str) {
   @item("", text)
 }
 
-pub fn Page.text(self) -> Text { @lines.join("\n") }
+pub fn Page.text(self) -> Text {
+  claim fits_screen(result)
+
+  @lines.join("\n")
+}
 
 test "paragraphs are parted by one blank line, and an item hangs from its lead" {
   var page = Page()

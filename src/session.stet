@@ -8,7 +8,7 @@ import ./floors { Floor, GapId, LineId }
 import ./game { CannotCite, Game, NotOpen }
 import ./gap { Entry, Objection, Restoration }
 import ./letters { is_lettering }
-import ./page { Page }
+import ./page { Page, fits_screen }
 import ./report
 import ./talk
 import ./view
@@ -47,6 +47,8 @@ pub type Session {
 pub fn Session.new(seed: Int) -> Session { Session { game: Game(seed) } }
 
 pub fn welcome(seed: Int) -> Text {
+  claim fits_screen(result)
+
   var page = Page()
   for line in title { page.row(line) }
   page.say(
@@ -244,6 +246,8 @@ spec fn Session.is_in_season_of(self, earlier: Session) -> Bool {
 }
 
 pub fn Session.respond(edit self, line: Str) -> Text {
+  claim fits_screen(result)
+
   // No season ends with all its days unspent, or with a word in pencil, unless there was a warning.
   claim if (old @game.dig.days_left == days_per_season or not (old @game.drafts).is_empty())
       and not old @is_warned {

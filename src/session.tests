@@ -518,7 +518,7 @@ test "a reading is printed outside brackets only if it survives on some floor" (
     if session.is_over { break }
     for line in lines_for(session, move) {
       reply = session.respond(line)
-      expect reply.lines().all(row => row.size <= 80)
+      expect reply.lines().all(row => row.size <= 76)
       for word in words_outside_brackets(reply).filter(word => readings.has(word)) {
         expect session.game.dig.evidence.sightings().any(sighting => sighting.word == word)
       }
