@@ -20,6 +20,7 @@
 14. Asking for a clue changes no day, no pencilled word and no score, and nothing that my colleague argues or publishes.
 15. A season in which I've spent no day never ends unless the reply just before warned me, and a warning changes nothing in the game.
 16. A floor suggests another `brush` only when that `brush` would work.
+17. No line of the game is wider than 76 columns.
 
 ## Other rules
 - For now a game is one sitting, and nothing is saved.
@@ -33,6 +34,7 @@
 - So with HE[...] on the floor, `hera` gives HE[HERA], over any earlier word.
 - A `[` that's never closed runs to the end, so `[cate` is `[cate]`. A `]` that was never opened encloses nothing, so `cate]` is a whole word.
 - An entry with no letters, or with anything but letters and brackets, gets the reply about A to Z. No refusal disturbs a word that's already in pencil.
+- A refused word that's wider than a line is still quoted whole, in its brackets, and runs on over as many lines as it needs.
 - Dr. Quarrie knows three readings for each gap, which are the same in every town. One of them is true, and she isn't told which. She offers those that fit.
 - Of an accepted word that isn't one of those three, she says that it has a parallel if it has any, and otherwise that it's original. Either way she names her best supported reading as the one to print.
 - She gives a reading one point for each place where its word survives whole, and one more for each neighboring word that the place shares with the gap. Two shared words make a stock phrase.

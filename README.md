@@ -135,6 +135,10 @@ Which line is each gap's clue, and finding a line by its number, are only tested
 - Each bracketed letter wins its author a point if the word is confirmed, loses one if it's
   embarrassed, and is at stake until then. A footnote wins, loses or stakes as many again.
 
+**The screen**
+- No line of the welcome or of any reply is wider than 76 columns. Where a line is broken, that no
+  letter is lost there, and the width of `--help` are only tested.
+
 The build also keeps the code from peeking. Only the digging code may read the buried text, the true
 words or where the clues lie, and only the game's rules may ask it for an unmended gap's clue. Neither
 Dr. Quarrie nor a floor's drawing or a report can look ahead by digging in a copy of the site.

@@ -23,7 +23,7 @@ pub table Mistake | advice: Str {
   unknown         | "I don't follow that. Type 'help' for what you can do."
   floor           | "Which floor? They're numbered 1 to 9, as in 'brush 1' or 'look 1'."
   gap             | "Which gap? Give its floor and its letter, as in 1a."
-  wording         | "Each gap lies within one word. Give the gap and that word, as in 'restore 1a APOLLO'."
+  wording         | "Give the gap and one word for it, as in 'restore 1a APOLLO'."
   citation        | "Give the gap and a line's number, as in 'cite 1a 1.2'."
 }
 

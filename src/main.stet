@@ -2,9 +2,10 @@ import cli
 import io
 import ./session { Session }
 
-// Words Under the Dolphins: restore a lost town's mosaic inscriptions. Type 'help' in the game.
+// Words Under the Dolphins: restore a lost town's mosaic inscriptions.
+// Type 'help' in the game.
 data Options {
-  town: Int?,  // which town to dig. The same number always has the same history
+  town: Int?,  // which town to dig. A number always has the same history
 }
 
 Options is cli.Cli { town as "--town NUMBER" }

@@ -15,8 +15,18 @@ pub type Page { lines: List<Text> = [] }
 
 pub fn Page.new() -> Page { Page {} }
 
-// Adds a line as it is, for a drawing or a table.
-pub fn Page.row(edit self, line: Str) { @lines.push(line.trim_end()) }
+// Adds a line as it is, for a drawing or a table. Whatever doesn't fit runs on to the next, as the
+// end of a very long word has to.
+pub fn Page.row(edit self, line: Str) {
+  var rest = line.trim_end()
+  while rest.size > columns {
+    piece = rest.first_bytes(columns)
+    @lines.push(piece)
+    rest = rest[piece.size..]
+  }
+
+  @lines.push(rest)
+}
 
 // Leaves one blank line before whatever comes next.
 pub fn Page.space(edit self) {
@@ -49,4 +59,12 @@ test "paragraphs are parted by one blank line, and an item hangs from its lead" 
   page.say("Two.")
   page.item("  * ", "stone ".repeat(13))
   expect page.text() == "One.\n\nTwo.\n  *{" stone".repeat(12)}\n    stone"
+}
+
+test "a row is cut only where it's too wide, and loses nothing" {
+  (size, rows) = each((75, 1), (76, 1), (77, 2), (152, 2), (153, 3))
+  line = "[" + "M".repeat(size - 2) + "]"
+  var page = Page()
+  page.row(line)
+  expect page.lines.size == rows and page.lines.join("") == line
 }

@@ -162,7 +162,8 @@ fn Session.publish(edit self, edit page: Page, ids: [GapId]) {
     article = @game.publish(id) else continue
     place = id.label() + report.citing(article.footnote)
     stake = article.total_stake().with_noun("point", "points")
-    page.row("{article.reading.text()} goes to the printer for {place}, with {stake} at stake.")
+    receipt = "{article.reading.text()} goes to the printer for {place}, with {stake} at stake."
+    page.item("", receipt)
     printed += 1
   }
 

@@ -37,6 +37,7 @@ expect_text 'A SHORT HISTORY OF HALCYRA'
 } | "$PROGRAM" --town 42 > out
 expect_text 'needs 60000000 stones'
 expect_text 'go home'
+test "$(awk 'length > 76' out | wc -l)" -eq 0
 
 # One that contradicts a fragment is refused for that, however long it is.
 {
