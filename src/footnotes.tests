@@ -229,6 +229,17 @@ test "a lead with five upheld footnotes convinces her, and one with four doesn't
     """)
 }
 
+test "a last season that's dug to its last day offers no more brushing, and needs one winter" {
+  dug =
+    "{four_clues}, cite 6a 4.3, publish all, winter, brush 7, brush 7, brush 8, brush 8, brush 9"
+  expect play(dug).ends_with("""
+    The border is still buried, and this season has no days left to clear it.
+
+    Season 3 of 3, with 0 days of digging left.
+    """)
+  expect play("{dug}, winter").ends_with("dedicated TO MY [FRIEND].")
+}
+
 test "five upheld footnotes are no use without the lead" {
   blunders = "1a herzes, cite 1a 1.2, 2b lzt, cite 2b 1.2, 3b lzt, cite 3b 1.2, 4b fevzr, cite 4b 1.2, 6b fevzr, cite 6b 1.2"
   reply = play("{four_clues}, cite 6a 4.3, {blunders}, publish all, winter, winter, winter")
