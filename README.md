@@ -19,6 +19,9 @@ Build it with `stet build`, and then:
 
 It reads and prints whole lines. A game is one sitting, and nothing is saved.
 
+A second town is only partly new. The true words change, but the floors, her readings and the clues'
+places don't, and a stroke or its absence can give a word away to somebody who has played often.
+
 | Type | To |
 |-|-|
 | `brush 1` | spend a day on floor 1: its panel first, then its border |
@@ -60,7 +63,8 @@ you before then whether a footnote is the clue. A word that was only in pencil d
 does one of Dr. Quarrie's. You're told the line, or that the gap has no clue, or that its clue is
 still under the soil, in which case you can brush it clear and ask again.
 
-src/buried.stet has the floors' text and clues, so it spoils the game. So do the tests.
+src/buried.stet has the floors' text and clues, so it spoils the game. So do the tests and
+REVIEWS.md.
 
 ## What's proved
 The proofs are about the game's rules. Throughout, it's only tested that your command reaches the
