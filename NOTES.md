@@ -1,7 +1,7 @@
 # Notes
 
 ## Open questions
-- Should `clue` answer as soon as my word is embarrassed, even if I printed that word with a footnote? The ticket for `clue` makes no exception for footnotes, but each answer would tell me whether mine is the clue before the gap is mended, and the ticket doesn't lift rule 9. So there it says "It's too soon for that." until the gap is mended. That footnote has already fallen, so answering would change no score, but rule 9 would have to be reworded.
+None.
 
 ## Rules that must always hold
 1. A letter that survives is never altered, by me, by my colleague or by a later find.
@@ -53,6 +53,7 @@
 - Wherever my word's fate is listed, its footnote's follows on the next line. Reputations include footnotes, and the errata don't. Dr. Quarrie has none.
 - When a gap that has a clue is mended, its entry in that winter's report ends with the clue's number and text, cited or not. If the clue is still buried, it says only that.
 - `clue` gives the first reply that applies: it isn't exactly one gap, or the gap is buried, as for `study`; it's too soon; the gap has no clue; its clue is buried at the moment; the clue's number and text, as a winter puts it.
-- It's too soon for `clue` unless the gap is mended, or a fragment has embarrassed a word that I published there without a footnote. A word that was only in pencil doesn't count, and nor does one of Dr. Quarrie's.
+- It's too soon for `clue` unless the gap is mended, or a fragment has embarrassed a word that I published there without a footnote. A word that was only in pencil doesn't count, and nor does one of Dr. Quarrie's. An embarrassed word with a footnote waits for the mending, because of rule 9.
+- A clue that's still buried when the game ends is never told.
 - A winter or `clue` names one gap's clue even while my footnote on another, unmended gap cites that same line. It says nothing about that footnote.
-- Her "You read them" needs the lead and at least five upheld footnotes. A lead with fewer gets "You've won".
+- Her "You read them" needs the lead and at least five upheld footnotes. A lead with fewer gets "You've won", which a cautious player may earn without reading a floor.
