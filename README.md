@@ -7,6 +7,9 @@ would mean for the town. Each winter, loose fragments confirm or embarrass what 
 
 She only counts words. You can beat her by reading what the floors say.
 
+A season has five days and opens three floors, so one of its six panels and borders has to wait. The
+third winter ends the game.
+
 She knows what three readings of each gap would mean, and no more. Any other word that fits is
 accepted, and she cites its parallels, but she has no history on file for it and can't tell whether
 it makes sense. She'd always sooner print one of her own, however good yours is.
@@ -63,8 +66,7 @@ you before then whether a footnote is the clue. A word that was only in pencil d
 does one of Dr. Quarrie's. You're told the line, or that the gap has no clue, or that its clue is
 still under the soil, in which case you can brush it clear and ask again.
 
-src/buried.stet has the floors' text and clues, so it spoils the game. So do the tests and
-REVIEWS.md.
+src/buried.stet has the floors' text and clues, so it spoils the game. So do the tests.
 
 ## What's proved
 The proofs are about the game's rules. Throughout, it's only tested that your command reaches the
