@@ -1,5 +1,5 @@
 // These tests run the real main on a simulated machine.
-import server/scenarios { becomes_true, run_command, start_command }
+import server/scenarios { CommandResult, becomes_true, run_command, start_command }
 
 test "each line is answered as it's typed, until quit" with scenarios {
   scenarios.run(main, autostart: false, () => {
@@ -35,5 +35,36 @@ test "the usage is no wider than the game" with scenarios {
 }
 
 test "a town has to be a number" with scenarios {
-  scenarios.run(main, autostart: false, () => { expect run_command("--town x").exit_code == 2 })
+  scenarios.run(main, autostart: false, () => {
+    run = run_command("--town {each("x", "seven")}")
+    expect run.exit_code == 2 and run.stdout == "" and run.stderr.contains("integer")
+  })
+}
+
+const transcripts: [(Str, Str)] = embed "transcripts/"
+
+fn transcript_in(file: Str) -> Text {
+  (_, text) = transcripts.first_where(((name, _)) => name == file) else panic("no such transcript")
+  text
+}
+
+// A transcript is the screen after the welcome, with "> " before each line that the player types.
+fn check_transcript(town: Int, transcript: Str) {
+  var input = ""
+  var stdout = transcript_in("welcome.txt").replace("town number 7", "town number {town}")
+  for row in transcript.lines() {
+    if row.strip_prefix("> ") is some(typed) {
+      input.add("{typed}\n")
+    } else {
+      stdout.add("{row}\n")
+    }
+  }
+
+  expect run_command("--town {town}", input: input) == CommandResult { stdout }
+}
+
+test "a sitting reads exactly as its transcript does" with scenarios {
+  (town, file) =
+    each((7, "help.txt"), (7, "closeups.txt"), (7, "asking.txt"), (7, "same_guess.txt"))
+  scenarios.run(main, autostart: false, () => { check_transcript(town, transcript_in(file)) })
 }
