@@ -64,7 +64,14 @@ fn check_transcript(town: Int, transcript: Str) {
 }
 
 test "a sitting reads exactly as its transcript does" with scenarios {
-  (town, file) =
-    each((7, "help.txt"), (7, "closeups.txt"), (7, "asking.txt"), (7, "same_guess.txt"))
+  (town, file) = each(
+    (7, "help.txt"),
+    (7, "closeups.txt"),
+    (7, "asking.txt"),
+    (7, "same_guess.txt"),
+    (7, "dead_heat.txt"),
+    (42, "errata.txt"),
+    (42, "later_floors.txt"),
+  )
   scenarios.run(main, autostart: false, () => { check_transcript(town, transcript_in(file)) })
 }
