@@ -1,6 +1,7 @@
 // A floor suggests another brush just when that brush would work, which is found out by trying it.
 import ./floors { Floor }
-import ./session { Session, Spot, lines_for, no_days_for_border }
+import ./moves { Spot, lines_for }
+import ./session { Session, no_days_for_border }
 
 fn check_advice(take session: Session, floor: Floor, drawing: Str) {
   brush = "brush {floor.number()}"

@@ -5,7 +5,8 @@ import ./evidence { Evidence, Word }
 import ./floors { Floor, GapId }
 import ./gap { Gap }
 import ./questions { Question }
-import ./session { Move, Session, Summer, game_of, lines_for, unwrapped, whole_game }
+import ./moves { Move, Summer, lines_for, whole_game }
+import ./session { Session, game_of, unwrapped }
 
 // A word that still lacks a letter is none.
 fn legible(evidence: Evidence, line: [Word]) -> List<Text?> {

@@ -3,7 +3,8 @@
 import ./evidence { Evidence, Word }
 import ./floors { Floor, GapId }
 import ./game { Game }
-import ./session { Move, Session, Summer, game_of, lines_for, unwrapped, whole_game }
+import ./moves { Move, Summer, lines_for, whole_game }
+import ./session { Session, game_of, unwrapped }
 
 // The word as it lies in the floor, with [] where letters are lost.
 fn as_laid(evidence: Evidence, word: Word) -> Text {

@@ -2,9 +2,8 @@
 // own pencil and all that it says about it have to agree with those notes. So do its warnings.
 import ./command { Mistake }
 import ./floors { Floor, GapId }
-import ./session {
-  Move, Session, Spot, example_command, game_of, lines_for, undug_warning, unwrapped,
-}
+import ./moves { Move, Spot, lines_for }
+import ./session { Session, example_command, game_of, undug_warning, unwrapped }
 
 // Unlike a Move, the others may name any gap on the site, even one that's buried, mended or in
 // print.

@@ -3,7 +3,8 @@
 import ./buried
 import ./evidence { Evidence }
 import ./floors { GapId }
-import ./session { Citation, Move, Session, Summer, game_of, lines_for, unwrapped, whole_game }
+import ./moves { Footnote, Move, Summer, lines_for, whole_game }
+import ./session { Session, game_of, unwrapped }
 
 // `printed` is as it was announced, such as HE[CATE], and so is `footnote`, such as 1.5.
 data Note { is_mine: Bool, id: GapId, printed: Text, footnote: Text? }
@@ -220,12 +221,12 @@ test "printing just what she does is a dead heat" {
 
 // Generated games seldom print a true word with a footnote, so these try one on every gap.
 test "the score is kept rightly with a footnote on every word" {
-  (choice, citation) = (each(0..3), each(Citation.clue, :nearby(0, 1)))
+  (choice, footnote) = (each(0..3), each(Footnote.clue, :nearby(0, 1)))
   var moves = List<Move>()
   for earlier, floors in [[0, 0, 1, 2, 2], [3, 3, 4, 4, 5], [6, 7, 7, 8, 8]] {
     for floor in floors { moves.push(:brush(floor)) }
     for spot in 0..6 {
-      moves.push(:guess_cite_and_publish(6 * earlier + spot, :hers(choice), citation))
+      moves.push(:guess_cite_and_publish(6 * earlier + spot, :hers(choice), footnote))
     }
 
     moves.push(:winter)

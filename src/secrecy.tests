@@ -3,7 +3,8 @@
 import ./buried
 import ./floors { GapId, LineId }
 import ./questions { Choice, Question }
-import ./session { Move, Session, Spot, game_of, lines_for }
+import ./moves { Move, Spot, lines_for }
+import ./session { Session, game_of }
 
 // A game in the given season, with its three panels clear, and the borders that have clues.
 fn dug_for_clues(seed: Int, season: Int) -> Session {

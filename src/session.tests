@@ -2,7 +2,8 @@ import ./buried
 import ./gap { Gap }
 import ./journal { Article }
 import ./letters { width }
-import ./questions { Choice, Question }
+import ./moves { Move, Spot, Summer, after_moves, lines_for, pick_gap, whole_game }
+import ./questions { Question }
 
 pub fn unwrapped(reply: Str) -> Text { reply.words().list().join(" ") }
 
@@ -393,109 +394,10 @@ test "a refused word that's wider than a line runs on to the next" {
 }
 
 // The rest of these tests play whole games of generated moves, and check the rules in NOTES.md.
-// Other test files play such games too.
-
-pub type Spot = Int where 0 <= it < 18
-
-// One of her readings, the same with one letter changed, or a word that's copied from a floor.
-pub type Guess = hers(Choice) | own(Choice, Spot) | copied(Spot)
-
-// The gap's clue if it has one, a line on a floor that's been brushed, or any line's number.
-pub type Citation = clue | nearby(Spot, Spot) | anywhere(Spot, Spot)
-
-pub type Move =
-  | brush(Spot)
-  | guess(Spot, Guess)
-  | guess_and_publish(Spot, Guess)
-  | guess_and_cite(Spot, Guess, Citation)
-  | guess_cite_and_publish(Spot, Guess, Citation)
-  | cite(Spot, Citation)
-  | erase(Spot)
-  | publish_all
-  | winter
 
 pub fn game_of(session: Session) -> read Game { session.game }
 
 pub fn example_command(spot: Spot) -> Text { commands[spot % commands.size].0 }
-
-// Returns one of the gaps that have been uncovered, so that few moves are wasted.
-fn Session.pick(self, spot: Spot) -> GapId? {
-  ids = @game.dig.evidence.gap_ids()
-  if ids.is_empty() { none } else { ids[spot % ids.size] }
-}
-
-fn Session.word_for(self, id: GapId, guess: Guess) -> Text {
-  evidence = @game.dig.evidence
-  question = evidence.damage_at(id).question
-  match guess {
-    :hers(choice) => question.reading(choice).word
-    :own(choice, spot) => {
-      word = question.reading(choice).word
-      at = (spot + 1) % word.size
-      "{word[..at]}Z{word[at + 1..]}"
-    }
-    :copied(spot) => {
-      words = evidence.sightings().map(sighting => sighting.word)
-      fitting = words.filter(word => evidence.open_gap(id)?.fit(word) is not none)
-      if fitting.is_empty() { words[spot % words.size] } else { fitting[spot % fitting.size] }
-    }
-  }
-}
-
-fn Session.guess(self, spot: Spot, guess: Guess, then: Str) -> List<Text> {
-  id = @pick(spot) else return []
-  word = @word_for(id, guess)
-  ["{id.label()} {word}", "{then} {id.label()}", "look {id.floor.number()}", "journal"]
-}
-
-fn Session.citation(self, spot: Spot, citation: Citation) -> List<Text> {
-  id = @pick(spot) else return []
-  evidence = @game.dig.evidence
-  line = match citation {
-    :clue => buried.clue_line(evidence.damage_at(id).question)?.label() else "1.2"
-    :nearby(which, number) =>
-      "{evidence.passages[which % evidence.passages.size].floor.number()}.{1 + number % 6}"
-    :anywhere(floor, number) => "{1 + floor % 9}.{1 + number % 9}"
-  }
-
-  ["cite {id.label()} {line}"]
-}
-
-pub fn lines_for(session: Session, move: Move) -> List<Text> {
-  match move {
-    :brush(spot) => ["brush {1 + spot % (3 * session.game.dig.season)}"]
-    :guess(spot, guess) => session.guess(spot, guess, "study")
-    :guess_and_publish(spot, guess) => session.guess(spot, guess, "publish")
-    :guess_and_cite(spot, guess, citation) =>
-      session.guess(spot, guess, "study") + session.citation(spot, citation)
-    :guess_cite_and_publish(spot, guess, citation) => lines_for(
-      session,
-      :guess_and_cite(spot, guess, citation),
-    ) + session.guess(spot, guess, "publish")
-    :cite(spot, citation) => session.citation(spot, citation)
-    :erase(spot) => if session.pick(spot) is some(id) { ["erase {id.label()}"] } else { [] }
-    :publish_all => ["publish all"]
-    :winter => if session.game.drafts.is_empty() and session.game.dig.days_left < 5 {
-      ["winter"]
-    } else {
-      ["map", "winter", "winter"]
-    }
-  }
-}
-
-// A plain list of moves seldom gets far into the later trenches, so a summer begins in its own.
-pub data Summer { brushed: [Spot; 3], moves: List<Move> }
-
-pub fn whole_game(summers: [Summer; 3]) -> List<Move> {
-  var moves = List<Move>()
-  for earlier, summer in summers {
-    for spot in summer.brushed { moves.push(:brush(3 * earlier + spot % 3)) }
-    moves.extend(summer.moves.filter(move => move is not :winter))
-    moves.push(:winter)
-  }
-
-  moves
-}
 
 fn words_outside_brackets(reply: Str) -> List<Text> {
   var outside = "", depth = 0
@@ -580,16 +482,6 @@ test "a player who reads every clue rightly is never embarrassed, and beats her"
   expect session.is_over and not last_reply.contains("Erratum") and last_reply.contains("[FRIEND]")
 }
 
-fn after_moves(seed: Int, moves: [Move]) -> Session {
-  var session = Session(seed)
-  for move in moves {
-    for line in lines_for(session, move) { _ = session.respond(line) }
-    if session.is_over { break }
-  }
-
-  session
-}
-
 // The words that a player is likeliest to try: those on the floors, and her readings of any gap.
 fn likely_words(on_floors: [Text]) -> Set<Text> {
   Set.of(
@@ -603,7 +495,7 @@ test "what she says of an accepted word is true of the floors and of her files" 
   spot: Spot,
 ) {
   var session = after_moves(seed, [Move.brush(0), :brush(2)] + moves)
-  id = session.pick(spot) else panic("two floors have been brushed")
+  id = pick_gap(session.game.dig.evidence, spot) else panic("two floors have been brushed")
   question = session.game.dig.evidence.damage_at(id).question
   on_floors = session.game.dig.evidence.sightings().map(sighting => sighting.word)
   for word in likely_words(on_floors) {
@@ -679,7 +571,7 @@ test "she answers the word that was typed, wherever its brackets are" (
   enclosed: Size,
 ) {
   var session = after_moves(seed, [:brush(0), :brush(1), :brush(2), :winter, :brush(3)])
-  id = session.pick(spot) else panic("four floors have been brushed")
+  id = pick_gap(session.game.dig.evidence, spot) else panic("four floors have been brushed")
   gap = session.game.gap_at(id)
   for word in attempts(session.game.dig.evidence.damage_at(id).question, gap) {
     from = skipped % (word.size + 1)

@@ -2,7 +2,8 @@
 // to say and print the same in both, although the words under the soil differ.
 import ./buried
 import ./evidence { Evidence }
-import ./session { Session, game_of, lines_for }
+import ./moves { lines_for }
+import ./session { Session, game_of }
 
 // Also returns the evidence after each step, since what she has printed rests on what was known
 // then.
