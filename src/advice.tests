@@ -1,6 +1,7 @@
 // A floor suggests another brush just when that brush would work, which is found out by trying it.
 import ./floors { Floor }
-import ./moves { Spot, lines_for }
+import ./moves { Spot }
+import ./playing { end_season }
 import ./session { Session, no_days_for_border }
 
 fn check_advice(take session: Session, floor: Floor, drawing: Str) {
@@ -27,6 +28,6 @@ test "a floor suggests another brush just when it would work" (seed: Int, summer
       }
     }
 
-    for line in lines_for(session, :winter) { _ = session.respond(line) }
+    _ = end_season(edit session)
   }
 }

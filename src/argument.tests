@@ -4,9 +4,10 @@ import ./dig { Dig }
 import ./evidence { Evidence, Word }
 import ./floors { Floor, GapId }
 import ./gap { Gap }
+import ./moves { Move, Summer, make_move, whole_game }
+import ./playing { unwrapped }
 import ./questions { Question }
-import ./moves { Move, Summer, lines_for, whole_game }
-import ./session { Session, game_of, unwrapped }
+import ./session { Session, game_of }
 
 // A word that still lacks a letter is none.
 fn legible(evidence: Evidence, line: [Word]) -> List<Text?> {
@@ -167,13 +168,12 @@ fn consult(take session: Session, evidence: Evidence) {
 fn play_beside_model(seed: Int, moves: [Move]) {
   var session = Session(seed), model = Model { dig: Dig(seed) }
   for move in moves {
-    if move is :winter { consult(session, model.dig.evidence) }
-    var reply = ""
-    for line in lines_for(session, move) { reply = unwrapped(session.respond(line)) }
+    if move is :end_season { consult(session, model.dig.evidence) }
+    reply = unwrapped(make_move(edit session, move))
 
     if move is :brush(spot) {
       _ = model.dig.brush(Floor.all[spot % (3 * model.dig.season)]) catch _ { continue }
-    } else if move is :winter {
+    } else if move is :end_season {
       articles = model.winter()
       post = "Dr. Quarrie catches the last post, and publishes {articles.join(", ")}. Winter."
       expect reply.starts_with(if articles.is_empty() { "Winter." } else { post })
@@ -197,7 +197,7 @@ test "she agrees with the model on a site that's been dug as far as it can be" {
       moves.push(:guess_and_publish(6 * earlier + spot, :hers(spot / 2)))
     }
 
-    moves.push(:winter)
+    moves.push(:end_season)
   }
 
   play_beside_model(each(0..12), moves)

@@ -4,7 +4,8 @@ import ./evidence { Evidence, Word }
 import ./floors { Floor, GapId }
 import ./game { Game }
 import ./moves { Move, Summer, lines_for, whole_game }
-import ./session { Session, game_of, unwrapped }
+import ./playing { unwrapped }
+import ./session { Session, game_of }
 
 // The word as it lies in the floor, with [] where letters are lost.
 fn as_laid(evidence: Evidence, word: Word) -> Text {
@@ -150,7 +151,7 @@ fn Reader.read_replies(edit self, lines: [Text]) {
 }
 
 fn Reader.make_move(edit self, move: Move) {
-  if move is :winter { @read_replies(every_screen(game_of(@session).dig.evidence)) }
+  if move is :end_season { @read_replies(every_screen(game_of(@session).dig.evidence)) }
   @read_replies(lines_for(@session, move))
 }
 
@@ -169,5 +170,5 @@ test "a guess stays in brackets from pencil to erratum, even if it survives on a
   var reader = Reader { session: Session(7) }
   reader.read_replies(["brush 1", "brush 2", "brush 2", "brush 3", "1b {word}"])
   reader.read_replies([each("publish 1b", "look 1")])
-  while not reader.session.is_over { reader.make_move(:winter) }
+  while not reader.session.is_over { reader.make_move(:end_season) }
 }

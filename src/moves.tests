@@ -3,6 +3,7 @@
 import ./buried
 import ./evidence { Evidence }
 import ./floors { GapId }
+import ./playing { lines_to_end_season }
 import ./questions { Choice }
 import ./session { Session, game_of }
 
@@ -24,7 +25,7 @@ pub type Move =
   | cite(Spot, Footnote)
   | erase(Spot)
   | publish_all
-  | winter
+  | end_season
 
 // Returns one of the gaps that have been uncovered, so that few moves are wasted.
 pub fn pick_gap(evidence: Evidence, spot: Spot) -> GapId? {
@@ -83,12 +84,15 @@ pub fn lines_for(session: Session, move: Move) -> List<Text> {
     :cite(spot, footnote) => citing(evidence, spot, footnote)
     :erase(spot) => if pick_gap(evidence, spot) is some(id) { ["erase {id.label()}"] } else { [] }
     :publish_all => ["publish all"]
-    :winter => if game.drafts.is_empty() and game.dig.days_left < 5 {
-      ["winter"]
-    } else {
-      ["map", "winter", "winter"]
-    }
+    :end_season => lines_to_end_season(session)
   }
+}
+
+// Returns the last reply.
+pub fn make_move(edit session: Session, move: Move) -> Text {
+  var reply = ""
+  for line in lines_for(session, move) { reply = session.respond(line) }
+  reply
 }
 
 // A plain list of moves seldom gets far into the later trenches, so a summer begins in its own.
@@ -98,8 +102,8 @@ pub fn whole_game(summers: [Summer; 3]) -> List<Move> {
   var moves = List<Move>()
   for earlier, summer in summers {
     for spot in summer.brushed { moves.push(:brush(3 * earlier + spot % 3)) }
-    moves.extend(summer.moves.filter(move => move is not :winter))
-    moves.push(:winter)
+    moves.extend(summer.moves.filter(move => move is not :end_season))
+    moves.push(:end_season)
   }
 
   moves
@@ -108,7 +112,7 @@ pub fn whole_game(summers: [Summer; 3]) -> List<Move> {
 pub fn after_moves(seed: Int, moves: [Move]) -> Session {
   var session = Session(seed)
   for move in moves {
-    for line in lines_for(session, move) { _ = session.respond(line) }
+    _ = make_move(edit session, move)
     if session.is_over { break }
   }
 

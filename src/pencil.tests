@@ -3,7 +3,8 @@
 import ./command { Mistake }
 import ./floors { Floor, GapId }
 import ./moves { Move, Spot, lines_for }
-import ./session { Session, example_command, game_of, undug_warning, unwrapped }
+import ./playing { unwrapped }
+import ./session { Session, example_command, game_of, undug_warning }
 
 // Unlike a Move, the others may name any gap on the site, even one that's buried, mended or in
 // print.

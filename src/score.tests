@@ -4,7 +4,8 @@ import ./buried
 import ./evidence { Evidence }
 import ./floors { GapId }
 import ./moves { Footnote, Move, Summer, lines_for, whole_game }
-import ./session { Session, game_of, unwrapped }
+import ./playing { unwrapped }
+import ./session { Session, game_of }
 
 // `printed` is as it was announced, such as HE[CATE], and so is `footnote`, such as 1.5.
 data Note { is_mine: Bool, id: GapId, printed: Text, footnote: Text? }
@@ -184,7 +185,7 @@ fn keep_score(seed: Int, moves: [Move]) -> Text {
       notes.extend(announced(reply, game_of(session).dig.evidence))
     }
 
-    if move is :winter {
+    if move is :end_season {
       check_winter(reply, notes, before, game_of(session).dig.evidence)
     }
 
@@ -215,7 +216,7 @@ test "printing just what she does is a dead heat" {
     :publish_all,
   ]
   next_summer: List<Move> = [:guess(1, :hers(2)), :guess(2, :hers(2)), :publish_all]
-  ending = keep_score(7, summer + [Move.winter] + next_summer + [Move.winter, :winter])
+  ending = keep_score(7, summer + [Move.end_season] + next_summer + [Move.end_season, :end_season])
   expect ending.contains("Reputations: you 18, Dr. Quarrie 18. \"A dead heat,\"")
 }
 
@@ -229,7 +230,7 @@ test "the score is kept rightly with a footnote on every word" {
       moves.push(:guess_cite_and_publish(6 * earlier + spot, :hers(choice), footnote))
     }
 
-    moves.push(:winter)
+    moves.push(:end_season)
   }
 
   _ = keep_score(each(0..4), moves)
@@ -245,7 +246,7 @@ test "each gap's clue is told when it's due, with a word but no footnote on ever
       moves.push(:guess_and_publish(6 * earlier + spot, :hers(choice)))
     }
 
-    moves.push(:winter)
+    moves.push(:end_season)
   }
 
   _ = keep_score(each(0..4), moves)

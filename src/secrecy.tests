@@ -2,14 +2,15 @@
 // that differ only in that footnote have to read the same, apart from its number.
 import ./buried
 import ./floors { GapId, LineId }
-import ./questions { Choice, Question }
 import ./moves { Move, Spot, lines_for }
+import ./playing { play_on }
+import ./questions { Choice, Question }
 import ./session { Session, game_of }
 
 // A game in the given season, with its three panels clear, and the borders that have clues.
 fn dug_for_clues(seed: Int, season: Int) -> Session {
   var session = Session(seed)
-  for _ in 0..2 * (season - 1) { _ = session.respond("winter") }
+  _ = play_on(edit session, "<to season {season}>")
   for floor in [[1, 1, 2, 3, 3], [4, 4, 5, 5, 6], [7, 8, 8, 9, 9]][season - 1] {
     _ = session.respond("brush {floor}")
   }
@@ -85,7 +86,7 @@ test "citing the clue and citing another line read the same until the gap is men
     "journal",
     "map",
   ]
-  for move in moves + [Move.winter, :winter] {
+  for move in moves + [Move.end_season, :end_season] {
     for line in screens + lines_for(twins.right, move) {
       if not twins.compare(line) { return }
     }

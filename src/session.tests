@@ -2,10 +2,9 @@ import ./buried
 import ./gap { Gap }
 import ./journal { Article }
 import ./letters { width }
-import ./moves { Move, Spot, Summer, after_moves, lines_for, pick_gap, whole_game }
+import ./moves { Move, Spot, Summer, after_moves, lines_for, make_move, pick_gap, whole_game }
+import ./playing { end_season, unwrapped }
 import ./questions { Question }
-
-pub fn unwrapped(reply: Str) -> Text { reply.words().list().join(" ") }
 
 // Plays the lines, and returns the last reply as one line, so that it doesn't matter where a
 // sentence was wrapped.
@@ -416,7 +415,7 @@ test "a reading is printed outside brackets only if it survives on some floor" (
 ) {
   readings = Set.of(Question.all.flat_map(question => question.readings()).map(known => known.word))
   var session = Session(seed)
-  for move in [Move.brush(0)] + moves + [Move.winter, :winter, :winter] {
+  for move in [Move.brush(0)] + moves + [Move.end_season, :end_season, :end_season] {
     if session.is_over { break }
     for line in lines_for(session, move) {
       reply = session.respond(line)
@@ -437,12 +436,10 @@ test "she says and prints the same, whatever the player has guessed or cited" (
   moves: List<Move>,
 ) {
   var guesser = Session(seed), digger = Session(seed)
-  for move in [Move.brush(1), :brush(2)] + moves + [Move.winter] {
+  for move in [Move.brush(1), :brush(2)] + moves + [Move.end_season] {
     if guesser.is_over { break }
-    for line in lines_for(guesser, move) { _ = guesser.respond(line) }
-    if move is :brush(_) | :winter {
-      for line in lines_for(digger, move) { _ = digger.respond(line) }
-    }
+    _ = make_move(edit guesser, move)
+    if move is :brush(_) | :end_season { _ = make_move(edit digger, move) }
 
     expect guesser.her_articles() == digger.her_articles()
   }
@@ -475,7 +472,7 @@ test "a player who reads every clue rightly is never embarrassed, and beats her"
     }
 
     expect session.respond("publish all").count("goes to the printer") == 6
-    last_reply = session.respond("winter")
+    last_reply = end_season(edit session)
   }
 
   expect session.respond("journal").count("is upheld") == 9
@@ -521,7 +518,7 @@ test "the letters that a close-up allows at one end are the ones that she accept
   floor = Floor.all[spot / 2]
   id = GapId { floor, letter: Char(u8('a' + spot % 2)) }
   var session =
-    after_moves(seed, List.filled(floor.season - 1, Move.winter) + [Move.brush(spot / 2)])
+    after_moves(seed, List.filled(floor.season - 1, Move.end_season) + [Move.brush(spot / 2)])
   closeup = unwrapped(session.respond("study {id.label()}"))
   allowed = closeup.cut_text(" lost letter ").1
   for reading in session.game.dig.evidence.damage_at(id).question.readings() {
@@ -570,7 +567,7 @@ test "she answers the word that was typed, wherever its brackets are" (
   skipped: Size,
   enclosed: Size,
 ) {
-  var session = after_moves(seed, [:brush(0), :brush(1), :brush(2), :winter, :brush(3)])
+  var session = after_moves(seed, [:brush(0), :brush(1), :brush(2), :end_season, :brush(3)])
   id = pick_gap(session.game.dig.evidence, spot) else panic("four floors have been brushed")
   gap = session.game.gap_at(id)
   for word in attempts(session.game.dig.evidence.damage_at(id).question, gap) {

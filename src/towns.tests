@@ -2,20 +2,8 @@
 // to say and print the same in both, although the words under the soil differ.
 import ./buried
 import ./evidence { Evidence }
-import ./moves { lines_for }
+import ./playing { lines_to_end_season, play_on }
 import ./session { Session, game_of }
-
-// Also returns the evidence after each step, since what she has printed rests on what was known
-// then.
-fn after(town: Int, digging: Str) -> (Session, List<Evidence>) {
-  var session = Session(town), history = List<Evidence>()
-  for line in digging.split(',') {
-    _ = session.respond(line)
-    history.push(game_of(session).dig.evidence)
-  }
-
-  (session, history)
-}
 
 // All that the player can learn without digging, as far as her post before the next sieving.
 fn transcript(take session: Session) -> List<Text> {
@@ -32,7 +20,7 @@ fn transcript(take session: Session) -> List<Text> {
   }
 
   var replies = (lines + ["journal", "map"]).map(line => session.respond(line))
-  for line in lines_for(session, :winter) {
+  for line in lines_to_end_season(session) {
     replies.push(session.respond(line).cut_text("Winter.").0)
   }
 
@@ -45,7 +33,19 @@ fn has_other_word_in_a_gap(evidence: Evidence, town: Int, twin: Int) -> Bool {
   })
 }
 
+// `history` has the evidence after each step, since what she has printed rests on what was known
+// then.
 data Town { number: Int, history: List<Evidence>, transcript: List<Text> }
+
+fn Town.new(number: Int, digging: Str) -> Town {
+  var session = Session(number), history = List<Evidence>()
+  for step in digging.split(',') {
+    _ = play_on(edit session, step)
+    history.push(game_of(session).dig.evidence)
+  }
+
+  Town { number, history, transcript: transcript(session) }
+}
 
 const towns_compared = 100
 
@@ -53,28 +53,27 @@ const towns_compared = 100
 // some floors the first fragments settle both words.
 const diggings = [
   "brush 1",
-  "brush 1,winter",
-  "brush 2,brush 2,brush 1",
-  "brush 3,winter",
-  "winter,winter,brush 4",
-  "winter,winter,brush 4,brush 5",
-  "winter,winter,brush 4,winter",
-  "winter,winter,brush 6,brush 6",
-  "winter,winter,winter,winter,brush 7,brush 7",
-  "winter,winter,winter,winter,brush 8",
-  "winter,winter,winter,winter,brush 9",
-  "brush 1,winter,winter,winter,brush 3",
+  "brush 1, <end season>",
+  "brush 2, brush 2, brush 1",
+  "brush 3, <end season>",
+  "<to season 2>, brush 4",
+  "<to season 2>, brush 4, brush 5",
+  "<to season 2>, brush 4, <end season>",
+  "<to season 2>, brush 6, brush 6",
+  "<to season 3>, brush 7, brush 7",
+  "<to season 3>, brush 8",
+  "<to season 3>, brush 9",
+  "brush 1, <end season>, <end season>, brush 3",
 ]
 
 test "she says and prints the same in two towns whose uncovered evidence is the same" {
   digging = each(diggings)
   var earlier = List<Town>(), telling_pairs = 0
   for number in 0..towns_compared {
-    (session, history) = after(number, digging)
-    town = Town { number, history, transcript: transcript(session) }
-    for twin in earlier.filter(twin => twin.history == history) {
+    town = Town(number, digging)
+    for twin in earlier.filter(twin => twin.history == town.history) {
       expect town.transcript == twin.transcript
-      if has_other_word_in_a_gap(history[history.size - 1], number, twin.number) {
+      if has_other_word_in_a_gap(town.history[town.history.size - 1], number, twin.number) {
         telling_pairs += 1
       }
     }
