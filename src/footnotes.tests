@@ -1,17 +1,9 @@
-// The exact replies about clues and footnotes. In town 7 the words are HECATE at 1a, PRIESTS at 1b,
-// SILVER at 2a, PEOPLE at 3a, WRECK at 4a, DEATH at 6a, and LOT at 2b and 3b.
-import ./session { Session }
-
-// Plays the commands, which are parted by commas, and returns the last reply.
-fn play(commands: Str) -> Text {
-  var session = Session(7), reply = ""
-  for line in commands.split(',') { reply = session.respond(line) }
-  reply
-}
+// The exact replies about clues and footnotes.
+import ./playing { play }
 
 test "a mended gap's entry ends with its clue, if it has one" {
-  expect not play("brush 1, brush 1, winter").contains("clue")
-  expect play("brush 1, brush 1, winter, winter, winter").contains("""
+  expect not play("brush 1, brush 1, <end season>").contains("clue")
+  expect play("brush 1, brush 1, <end season>, <end season>").contains("""
       1a  The last pieces turn up, and the word is HECATE.
 
       1b  The last pieces turn up, and the word is PRIESTS.
@@ -23,7 +15,7 @@ test "a mended gap's entry ends with its clue, if it has one" {
 }
 
 test "a clue that's still buried is neither numbered nor quoted" {
-  expect play("brush 2, winter, 2a silver, winter, winter").contains("""
+  expect play("brush 2, <end season>, 2a silver, <end season>").contains("""
       2a  The last pieces turn up, and the word is SILVER.
           Dr. Quarrie: [SILV]ER is confirmed, +4.
           Your pencilled [SILV]ER is rubbed out, unpublished.
@@ -58,7 +50,7 @@ test "a gap that's buried, mended, in print or blank is refused before its line 
   (before, reply) = each(
     ("map", "No such gap has been uncovered."),
     (
-      "brush 1, winter, winter, winter",
+      "brush 1, <end season>, <end season>",
       "Fragments have filled that gap, so there's nothing left to guess.",
     ),
     (
@@ -86,31 +78,26 @@ test "a refused line is explained, and leaves the earlier footnote" {
 }
 
 test "a line with a hole is refused for that, even if it has the word too" {
-  expect play("winter, winter, brush 4, brush 5, 4a watch, cite 4a 5.3")
-    .contains("has a hole in it")
+  expect play("<to season 2>, brush 4, brush 5, 4a watch, cite 4a 5.3").contains("has a hole in it")
 }
 
 test "a mended line can be cited, unless it has the word" {
-  mended = "brush 2, winter, winter, winter, brush 3"
+  mended = "brush 2, <end season>, <end season>, brush 3"
   expect play("{mended}, 3b lot, cite 3b 2.4") == only_a_parallel
   expect play("{mended}, 3a people, cite 3a 2.1")
     .starts_with("Dr. Quarrie copies out line 2.1: PHILO MADE HIS FORTUNE IN SILVER\n")
 }
 
 test "only the whole word makes a parallel, though fragments have supplied part of it" {
-  expect play("winter, winter, brush 4, 4a lands, cite 4a 4.3").contains("THE ISLANDS\n")
-  expect play("brush 1, brush 2, winter, 1a cate, cite 1a 2.3") == only_a_parallel
+  expect play("<to season 2>, brush 4, 4a lands, cite 4a 4.3").contains("THE ISLANDS\n")
+  expect play("brush 1, brush 2, <end season>, 1a cate, cite 1a 2.3") == only_a_parallel
 }
 
 test "a footnote goes with its word" {
   cited = "brush 1, 1b pirates, cite 1b 1.2"
   expect play("{cited}, 1b priests").ends_with("in print.\n\nThe old footnote is rubbed out.")
-  then = each(
-    "1b priests",
-    "1b priests, 1b pirates",
-    "erase 1b, 1b pirates",
-    "winter, winter, 1b priests",
-  )
+  then =
+    each("1b priests", "1b priests, 1b pirates", "erase 1b, 1b pirates", "<end season>, 1b priests")
   expect not play("{cited}, {then}, look 1").contains("citing")
   expect play("brush 1, 1b pirates, 1b priests").ends_with("in print.")
 }
@@ -119,7 +106,7 @@ test "a footnote stays through a refused word, the same word and a winter" {
   cited = "brush 1, 1b priests, cite 1b 1.4"
   expect play("{cited}, 1b [priests]").ends_with("in print.")
   expect play("{cited}, 1b ox, 1b [priests], look 1").contains("In pencil: [PRIESTS], citing 1.4")
-  expect play("{cited}, winter, winter, {each("map", "1b iests", "1b pirates")}, look 1")
+  expect play("{cited}, <end season>, {each("map", "1b iests", "1b pirates")}, look 1")
     .contains("In pencil: PR[IESTS], citing 1.4")
 }
 
@@ -144,7 +131,7 @@ test "a footnote is printed with its word, and waits" {
 
 test "a footnote stakes the letters that are in brackets on the day of printing" {
   cited = "brush 1, 1b priests, cite 1b 1.4, 1a nereus, cite 1a 1.2"
-  expect play("{cited}, winter, winter, 1a hecate, publish all") == """
+  expect play("{cited}, <end season>, 1a hecate, publish all") == """
     HE[CATE] goes to the printer for 1a, with 4 points at stake.
     PR[IESTS] goes to the printer for 1b, citing 1.4, with 10 points at stake.
     """
@@ -156,7 +143,7 @@ const four_footnotes = "brush 1, brush 1, brush 2, brush 3, 1a hecate, cite 1a 1
   + " cite 1b 1.5, 2a silver, cite 2a 3.2, 3a people, cite 3a 3.2, publish all"
 
 test "a footnote falls as soon as its word is embarrassed, even if it's the clue" {
-  reply = play("{four_footnotes}, winter")
+  reply = play("{four_footnotes}, <end season>")
   expect reply.contains("""
       1a  A fragment with HE on it joins the edge: HE[...]
           You: [HECATE] stands so far, with 6 at stake.
@@ -171,7 +158,7 @@ test "a footnote falls as soon as its word is embarrassed, even if it's the clue
 }
 
 test "a confirmed word's footnote is upheld only if it's the clue to that gap" {
-  expect play("{four_footnotes}, winter, winter, winter").contains("""
+  expect play("{four_footnotes}, <end season>, <end season>").contains("""
       1a  The last pieces turn up, and the word is HECATE.
           You: [HECATE] is confirmed, +6.
           Footnote 1.2 is beside the point, -6.
@@ -201,7 +188,7 @@ test "a confirmed word's footnote is upheld only if it's the clue to that gap" {
 
     Reputations: you -2, Dr. Quarrie 27.
     """)
-  expect play("{four_footnotes}, winter, winter, winter, journal").contains("""
+  expect play("{four_footnotes}, <end season>, <end season>, journal").contains("""
       1b  You: [PIRATES] is an embarrassment, -7.
           Footnote 1.5 falls with the word, -7.
       1b  Dr. Quarrie: PR[IESTS] is confirmed, +5.
@@ -212,17 +199,17 @@ test "a confirmed word's footnote is upheld only if it's the clue to that gap" {
 
 const four_clues =
   "brush 1, brush 1, brush 3, brush 3, brush 2, 1b priests, cite 1b 1.5, 2a silver,"
-    + " cite 2a 3.2, 3a people, cite 3a 3.4, publish all, winter, brush 4, brush 4, brush 6,"
+    + " cite 2a 3.2, 3a people, cite 3a 3.4, publish all, <end season>, brush 4, brush 4, brush 6,"
     + " 4a wreck, cite 4a 4.5, 6a death"
 
 test "a lead with five upheld footnotes convinces her, and one with four doesn't" {
-  expect play("{four_clues}, cite 6a 4.3, publish all, winter, winter, winter").ends_with("""
+  expect play("{four_clues}, cite 6a 4.3, publish all, <end season>, <end season>").ends_with("""
     Reputations: you 58, Dr. Quarrie 25.
 
     Dr. Quarrie shuts her card index. "You read them," she says. "As if somebody
     had meant something." That spring a book arrives, dedicated TO MY [FRIEND].
     """)
-  expect play("{four_clues}, cite 6a 6.3, publish all, winter, winter, winter").ends_with("""
+  expect play("{four_clues}, cite 6a 6.3, publish all, <end season>, <end season>").ends_with("""
     Reputations: you 48, Dr. Quarrie 25.
 
     "You've won," says Dr. Quarrie, "though I seldom heard why."
@@ -230,8 +217,7 @@ test "a lead with five upheld footnotes convinces her, and one with four doesn't
 }
 
 test "a last season that's dug to its last day offers no more brushing, and needs one winter" {
-  dug =
-    "{four_clues}, cite 6a 4.3, publish all, winter, brush 7, brush 7, brush 8, brush 8, brush 9"
+  dug = "{four_clues}, cite 6a 4.3, publish all, <end season>, brush 7, brush 7, brush 8, brush 8, brush 9"
   expect play(dug).ends_with("""
     The border is still buried, and this season has no days left to clear it.
 
@@ -242,7 +228,7 @@ test "a last season that's dug to its last day offers no more brushing, and need
 
 test "five upheld footnotes are no use without the lead" {
   blunders = "1a herzes, cite 1a 1.2, 2b lzt, cite 2b 1.2, 3b lzt, cite 3b 1.2, 4b fevzr, cite 4b 1.2, 6b fevzr, cite 6b 1.2"
-  reply = play("{four_clues}, cite 6a 4.3, {blunders}, publish all, winter, winter, winter")
+  reply = play("{four_clues}, cite 6a 4.3, {blunders}, publish all, <end season>, <end season>")
   expect reply.ends_with("for holding\nthe ruler.")
 }
 
@@ -255,23 +241,23 @@ const miners = "Its clue was line 3.2: PHILO AND HIS MINERS MUST RINSE FIRST"
 test "asking for a clue takes exactly one gap, which has to be uncovered" {
   expect play("brush 1, {each("clue", "clue 1", "clue 1a 1b", "clue 1.5", "clue all")}")
     == "Which gap? Give its floor and its letter, as in 1a."
-  expect play(each("clue 1b", "brush 1, clue 1c", "brush 1, winter, winter, winter, clue 2a"))
+  expect play(each("clue 1b", "brush 1, clue 1c", "brush 1, <end season>, <end season>, clue 2a"))
     == "No such gap has been uncovered."
 }
 
 test "it's too soon to ask about a gap that can still be published, whether or not it has a clue" {
-  before = each("brush 1", "brush 1, brush 1", "brush 1, brush 1, winter")
+  before = each("brush 1", "brush 1, brush 1", "brush 1, brush 1, <end season>")
   expect play("{before}, clue {each("1a", "1b")}") == too_soon
 }
 
 test "a mended gap's clue is told as often as it's asked for, once that line is uncovered" {
-  mended = "brush 2, winter, winter, winter"
+  mended = "brush 2, <end season>, <end season>"
   expect play("{mended}, clue 2a") == under_the_soil
   expect play("{mended}, clue 2b") == no_clue
   expect play("{mended}, clue 2a, brush 3, {each("clue 2a", "clue 2a, CLUE 2A")}") == miners
   expect play("{mended}, brush 3, clue 3a") == too_soon
-  expect play("brush 1, winter, winter, winter, clue 1b") == under_the_soil
-  expect play("brush 1, winter, winter, winter, brush 1, clue 1b") == holy_fire
+  expect play("brush 1, <end season>, <end season>, clue 1b") == under_the_soil
+  expect play("brush 1, <end season>, <end season>, brush 1, clue 1b") == holy_fire
 }
 
 test "asking for a clue takes no day, and brings back the warning about the pencil" {
@@ -282,30 +268,32 @@ test "asking for a clue takes no day, and brings back the warning about the penc
 test "a clue is told as soon as a fragment embarrasses my published word" {
   printed = "brush 1, brush 1, 1b pirates, publish 1b"
   expect play("{printed}, clue 1b") == too_soon
-  expect play("{printed}, winter, {each("CLUE 1B", "clue 1b, clue 1b")}") == holy_fire
-  expect play("{printed}, winter, clue 1a") == too_soon
-  expect play("{printed}, winter, clue 1b, journal").ends_with("you -7, Dr. Quarrie 0.")
+  expect play("{printed}, <end season>, {each("CLUE 1B", "clue 1b, clue 1b")}") == holy_fire
+  expect play("{printed}, <end season>, clue 1a") == too_soon
+  expect play("{printed}, <end season>, clue 1b, journal").ends_with("you -7, Dr. Quarrie 0.")
 }
 
 test "an embarrassed word's clue has to be uncovered before it's told" {
-  embarrassed = "brush 1, 1b pirates, publish 1b, winter"
+  embarrassed = "brush 1, 1b pirates, publish 1b, <end season>"
   expect play("{embarrassed}, clue 1b") == under_the_soil
   expect play("{embarrassed}, clue 1b, brush 1, clue 1b") == holy_fire
 }
 
 test "an embarrassed word's gap may have no clue" {
-  expect play("brush 1, brush 1, 1a nereus, 1b priests, publish all, winter, clue 1a") == no_clue
+  expect play("brush 1, brush 1, 1a nereus, 1b priests, publish all, <end season>, clue 1a")
+    == no_clue
 }
 
 test "it's too soon to ask while my published word stands, right or wrong" {
-  expect play("brush 1, brush 1, 1a nereus, 1b priests, publish all, winter, clue 1b") == too_soon
-  standing = "brush 2, brush 3, 2a copper, publish 2a, winter"
+  expect play("brush 1, brush 1, 1a nereus, 1b priests, publish all, <end season>, clue 1b")
+    == too_soon
+  standing = "brush 2, brush 3, 2a copper, publish 2a, <end season>"
   expect play("{standing}, clue 2a") == too_soon
-  expect play("{standing}, winter, winter, clue 2a") == miners
+  expect play("{standing}, <end season>, clue 2a") == miners
 }
 
 test "neither a pencilled word nor one of hers earns a clue by being contradicted" {
-  years = "winter, winter, brush 4, brush 4, brush 6, 4a guard, winter, winter"
+  years = "<to season 2>, brush 4, brush 4, brush 6, 4a guard, <end season>"
   expect play(years)
     .contains("[GUARD] is an embarrassment, -5.\n      Your pencilled [GUARD] is rubbed out")
   expect play("{years}, clue 4a") == too_soon
@@ -317,13 +305,14 @@ test "an embarrassed word that has a footnote gets no answer until its gap is me
     ("brush 1", "1b", "pirates", "1.2", under_the_soil),
     ("brush 1", "1a", "nereus", "1.2", no_clue),
   )
-  fallen = "{brushed}, {id} {word}, cite {id} {line}, publish {id}, winter"
+  fallen = "{brushed}, {id} {word}, cite {id} {line}, publish {id}, <end season>"
   expect play(fallen).contains("Footnote {line} falls with the word")
   expect play("{fallen}, clue {id}") == too_soon
-  expect play("{fallen}, winter, winter, clue {id}") == reply
+  expect play("{fallen}, <end season>, clue {id}") == reply
 }
 
 test "a footnote on another gap doesn't hold a clue back, even if it cites that line" {
-  expect play("brush 1, brush 1, 1a hecate, cite 1a 1.5, 1b pirates, publish all, winter, clue 1b")
-    == holy_fire
+  expect play(
+    "brush 1, brush 1, 1a hecate, cite 1a 1.5, 1b pirates, publish all, <end season>, clue 1b"
+  ) == holy_fire
 }
