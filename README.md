@@ -158,7 +158,7 @@ Dr. Quarrie nor a floor's drawing or a report can look ahead by digging in a cop
   although their lost words differ (src/towns.tests).
 - That the journal, the winter's verdicts and clues, the replies to `clue`, the errata and the parting
   words agree with a score that's kept by hand (src/score.tests), and that five upheld footnotes
-  convince her where four don't (src/footnotes.tests).
+  convince her where four don't (src/replies/ending.tests).
 - That `cite`, `publish` and `erase` act on the gap that you named, that what the game says of the
   pencil is true, and that `winter` warns you just when it should (src/pencil.tests).
 - That citing a gap's clue and citing another line give the same screens, but for the line itself,
