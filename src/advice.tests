@@ -2,7 +2,10 @@
 import ./floors { Floor }
 import ./moves { Spot }
 import ./playing { end_season }
-import ./session { Session, no_days_for_border }
+import ./session { Session }
+
+const no_days_for_border =
+  "The border is still buried, and this season has no days left to clear it."
 
 fn check_advice(take session: Session, floor: Floor, drawing: Str) {
   brush = "brush {floor.number()}"

@@ -4,7 +4,7 @@ import ./command { Mistake }
 import ./floors { Floor, GapId }
 import ./moves { Move, Spot, lines_for }
 import ./playing { unwrapped }
-import ./session { Session, example_command, game_of, undug_warning }
+import ./session { Session, example_command, game_of }
 
 // Unlike a Move, the others may name any gap on the site, even one that's buried, mended or in
 // print.
@@ -122,7 +122,7 @@ fn Player.due_warning(self) -> Text? {
   if @pencil.is_empty() and @has_dug { return none }
   labels = @pencil.keys().sorted().join(" ")
   warning: Text = if @pencil.is_empty() {
-    undug_warning
+    "You haven't dug this season, and its 5 days would be lost. Type 'winter' again to go on."
   } else {
     "Still in pencil: {labels}. Type 'publish all', or 'winter' again to go on."
   }

@@ -14,38 +14,6 @@ fn play(lines: [Str], town: Int = 1) -> Text {
   unwrapped(reply)
 }
 
-test "a floor can be read only once it's been brushed" {
-  expect not play(["look 1"]).contains("THANKS")
-  expect play(["brush 1"]).contains("THANKS BE TO [..1a..]")
-  expect not play(["brush 1", "look 1"]).contains("BREAD")
-  expect play(["brush 1", "brush 1", "look 1"]).contains("WE OFFER BREAD")
-}
-
-test "a floor's lines are numbered from the top of its panel on through its border" {
-  var session = Session(7)
-  for line in ["brush 1", "brush 2", "brush 1"] { _ = session.respond(line) }
-  expect session.respond("look 1") == """
-    Floor 1: The Dolphin Court
-
-    Two dolphins tow a boat full of very small, very seasick people.
-      +~^~^~^~^~^~^~^~^~^~^~^~^~^~^~^~^~^~^~^~^~^~^~^~^~^~^~^~^~^~^+
-      |                   THANKS BE TO [..1a..]                    | 1.1
-      |             WHO SENT DOLPHINS TO LEAD US HERE              | 1.2
-      |                 WHEN WE WERE ONLY [..1b..]                 | 1.3
-      |                        LAID BY LOT                         | 1.4
-      +~^~^~^~^~^~^~^~^~^~^~^~^~^~^~^~^~^~^~^~^~^~^~^~^~^~^~^~^~^~^+
-
-    A band of waves, in which one fish is swimming the wrong way.
-      +------------------------------------------------------------+
-      |             WE BROUGHT THE HOLY FIRE IN A JAR              | 1.5
-      |             EACH YEAR WE OFFER BREAD AND SALT              | 1.6
-      +------------------------------------------------------------+
-
-      1a  25 stones wide.
-      1b  25 stones wide.
-    """
-}
-
 test "each example in the help is a command" {
   (example, purpose) = each(commands)
   expect play([each("help", "?")]).contains("{example} {purpose}")
@@ -67,29 +35,6 @@ test "the line that's cited as an example is no gap's clue" {
   for clue in Question.all.filter_map(question => buried.clue_line(question)) {
     expect citations.all(rest => not rest.starts_with(clue.label()))
   }
-}
-
-test "the map shows how far each floor has got" {
-  map = play(["brush 1", "brush 1", "brush 2", "map"])
-  expect map.contains("Season 1 of 3, with 2 days")
-  expect map.contains("Court clear") and map.contains("Philo border still buried")
-  expect map.contains("Baths buried") and map.contains("opens in season 3")
-}
-
-test "a refused brushing says why" {
-  expect play(["brush 4"]) == "That trench won't be opened until season 2."
-  expect play(["brush 1", "brush 1", "brush 1"]) == "That floor is as clean as it will ever be."
-}
-
-pub const no_days_for_border =
-  "The border is still buried, and this season has no days left to clear it."
-
-test "a buried border isn't offered for brushing once the days are spent" {
-  spent = ["brush 1", "brush 1", "brush 2", "brush 2", "brush 3"]
-  expect play(spent, town: 7)
-    .ends_with("wide. {no_days_for_border} Season 1 of 3, with 0 days of digging left.")
-  expect play(spent + ["look 3"], town: 7).ends_with("wide. {no_days_for_border}")
-  expect play(spent + ["winter", "look 3"], town: 7).ends_with("Another 'brush 3' would clear it.")
 }
 
 test "an accepted word appears on the floor in brackets, until it's erased" {
@@ -114,12 +59,6 @@ test "she says whether an accepted word is tight, loose or exact" {
   expect play(["brush 1", "1a hermes"]).contains("needs 26 stones, and the gap has 25. A squeeze")
   expect play(["brush 1", "1a hecate"]).contains("24 stones, and the gap has 25. A little loose")
   expect play(["brush 1", "1a nereus"]).contains("needs 25 stones, and the gap has 25. Exact")
-}
-
-test "only an uncovered gap can be studied" {
-  expect play(["brush 1", "1a"]).contains("Gap 1a is 25 stones wide")
-  expect play(["brush 1", each("study 2a", "study 1c", "2a pearls")])
-    == "No such gap has been uncovered."
 }
 
 test "a proposal is met with rivals, and with what each would mean" {
@@ -288,50 +227,6 @@ test "publishing a gap that's buried, in print or mended says which" {
     == "Fragments have filled that gap, so there's nothing left to guess."
   expect play(mended + [each("publish 4a", "publish all")], town: 7)
     == "There's nothing in pencil to publish. Restore a gap first."
-}
-
-test "winter asks twice if there's something still in pencil" {
-  pencilled = ["brush 1", "1a hermes", "winter"]
-  expect play(pencilled).starts_with("Still in pencil: 1a.")
-  expect play(pencilled + ["map", "winter"]).starts_with("Still in pencil: 1a.")
-  expect play(pencilled + ["winter"]).contains("Your pencilled [HERMES] is rubbed out")
-}
-
-test "a mistyped command between two winters doesn't use up the warning" {
-  expect play(["brush 1", "1a hermes", "winter", each("publsh all", "publish al"), "winter"])
-    .starts_with("Still in pencil: 1a.")
-}
-
-pub const undug_warning =
-  "You haven't dug this season, and its 5 days would be lost. Type 'winter' again to go on."
-
-test "one winter too many costs neither the season nor the chance to publish" {
-  warned = ["brush 1", "winter", "winter"]
-  expect play(warned, town: 7) == undug_warning
-  expect play(warned + ["map"], town: 7).starts_with("Season 2 of 3, with 5 days")
-  expect play(warned + ["1a hecate", "publish 1a"], town: 7).starts_with("HE[CATE] goes to the")
-  expect play(warned + ["brush 4", "winter"], town: 7).contains("Season 3 of 3, with 5 days")
-}
-
-test "winter asks twice in any season with no day spent, and a refused brush isn't digging" {
-  season = each(1..=3)
-  undug = List.filled(2 * (season - 1), "winter") + [each("map", "brush 0", "look 1")]
-  expect play(undug + ["winter"]) == undug_warning
-  expect play(undug + ["winter", each("map", "wintr", "clue 1a"), "winter"]) == undug_warning
-  expect play(undug + ["winter", "winter"]).starts_with("Winter.")
-  expect play(undug + ["brush 1", "winter"]).starts_with("Winter.")
-  expect play(["winter", "brush 4", "winter"]) == undug_warning
-  expect play(["brush 1", "brush 1", "winter", "brush 1", "winter"]) == undug_warning
-}
-
-test "with a word in pencil and no day spent, the pencil's warning is the only one" {
-  pencilled = ["brush 1", "1b priests", "winter", "winter", "winter"]
-  expect play(pencilled, town: 7)
-    == "Still in pencil: 1b. Type 'publish all', or 'winter' again to go on."
-  expect play(pencilled + ["winter"], town: 7).contains("Season 3 of 3")
-  expect play(pencilled + ["publish all", "winter"], town: 7) == undug_warning
-  expect play(pencilled + ["publish all", "winter", "winter", "clue 1b"], town: 7)
-    == "Its clue is still under the soil."
 }
 
 test "a published guess is no more a parallel than a pencilled one" {

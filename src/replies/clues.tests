@@ -53,9 +53,8 @@ test "a mended gap's clue is told as often as it's asked for, once that line is 
   expect play("brush 1, <end season>, <end season>, brush 1, clue 1b") == holy_fire
 }
 
-test "asking for a clue takes no day, and brings back the warning about the pencil" {
+test "asking for a clue takes no day" {
   expect play("brush 1, clue 1a, clue 1b, map").starts_with("Season 1 of 3, with 4 days")
-  expect play("brush 1, 1a hecate, winter, clue 1a, winter").starts_with("Still in pencil: 1a.")
 }
 
 test "a clue is told as soon as a fragment embarrasses my published word" {

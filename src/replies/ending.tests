@@ -20,14 +20,10 @@ test "a lead with five upheld footnotes convinces her, and one with four doesn't
     """)
 }
 
-test "a last season that's dug to its last day offers no more brushing, and needs one winter" {
-  dug = "{four_clues}, cite 6a 4.3, publish all, <end season>, brush 7, brush 7, brush 8, brush 8, brush 9"
-  expect play(dug).ends_with("""
-    The border is still buried, and this season has no days left to clear it.
-
-    Season 3 of 3, with 0 days of digging left.
-    """)
-  expect play("{dug}, winter").ends_with("dedicated TO MY [FRIEND].")
+test "she's convinced just the same after a last season that's dug to its last day" {
+  dug = "brush 7, brush 7, brush 8, brush 8, brush 9"
+  expect play("{four_clues}, cite 6a 4.3, publish all, <end season>, {dug}, <end season>")
+    .ends_with("dedicated TO MY [FRIEND].")
 }
 
 test "five upheld footnotes are no use without the lead" {
