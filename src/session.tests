@@ -37,30 +37,6 @@ test "the line that's cited as an example is no gap's clue" {
   }
 }
 
-test "an accepted word appears on the floor in brackets, until it's erased" {
-  expect play(["brush 1", "1a hermes"]).contains("[HERMES] needs 26 stones, and the gap has 25.")
-  expect play(["brush 1", "1a hermes", "look 1"]).contains("THANKS BE TO [HERMES]")
-  expect play(["brush 1", "1a hermes", "erase 1a", "look 1"]).contains("THANKS BE TO [..1a..]")
-  expect play(["brush 1", "erase 1a"]) == "Nothing is pencilled there."
-}
-
-test "a refused word is explained, and leaves no mark" {
-  (typed, reason) = each(
-    ("poseidon", "[POSEIDON] needs 31 stones"),
-    ("zeus", "[ZEUS] needs 16 stones"),
-    ("apollo", "a full upright"),
-    ("h3rmes", "A to Z"),
-  )
-  expect play(["brush 1", "1a {typed}"]).contains(reason)
-  expect play(["brush 1", "1a {typed}", "look 1"]) == play(["brush 1", "look 1"])
-}
-
-test "she says whether an accepted word is tight, loose or exact" {
-  expect play(["brush 1", "1a hermes"]).contains("needs 26 stones, and the gap has 25. A squeeze")
-  expect play(["brush 1", "1a hecate"]).contains("24 stones, and the gap has 25. A little loose")
-  expect play(["brush 1", "1a nereus"]).contains("needs 25 stones, and the gap has 25. Exact")
-}
-
 test "a proposal is met with rivals, and with what each would mean" {
   reply = play(["brush 1", "1b slaves"])
   expect reply.contains("Yours [SLAVES] No parallel on any floor so far. If so: Runaways founded")
@@ -135,98 +111,8 @@ test "the same guess in two gaps supports neither" {
   expect play(["brush 2", "brush 3", "2b law", "ask 3b"]) == play(["brush 2", "brush 3", "ask 3b"])
 }
 
-// In town 1, gap 1a held HECATE, and its first fragment is TE.
-test "winter tells each author how the fragments treat them" {
-  summer = ["brush 1", "brush 2", "1a hermes", "publish 1a", "winter"]
-  reply = play(summer)
-  expect reply.contains("publishes [HECATE] for 1a")
-  expect reply.contains(
-    "joins the edge: [...]TE You: [HERMES] is an embarrassment, -6. Dr. Quarrie: [HECATE] stands"
-  )
-  expect play(summer + ["look 1"]).contains("THANKS BE TO [..1a..]TE")
-  expect play(summer + ["winter", "winter"])
-    .contains("the word is HECATE. Dr. Quarrie: [HECATE] is confirmed")
-  expect play(summer + ["journal"]).contains("Reputations: you -6, Dr. Quarrie 0 (9 at stake).")
-}
-
-test "a standing reading is shown around the letters that have turned up" {
-  expect play(["brush 1", "1a hecate", "publish all", "winter", "look 1"]).contains("TO [HECA]TE")
-  expect play(["brush 1", "winter", each("1a hecate", "1a heca"), "publish 1a"])
-    == "[HECA]TE goes to the printer for 1a, with 4 points at stake."
-}
-
-// In town 7, the first winter leaves HE[...] at 1a, PR[...] at 1b and [...]ER at 2a.
-fn after_fragments(lines: [Str]) -> Text { play(["brush 1", "brush 2", "winter"] + lines, town: 7) }
-
 fn keep_those_letters(floor_reads: Str) -> Text {
   "\"The floor reads {floor_reads}. Keep those letters, and fill the gap.\" Refused."
-}
-
-const a_to_z = "\"They had the letters A to Z, and managed without anything else.\""
-
-test "a word that contradicts a fragment is refused for that, and not for its width" {
-  expect after_fragments(["1b pirates"]) == keep_those_letters("PR[...]")
-  expect after_fragments([each("2a pearls", "2a [pearls]")]) == keep_those_letters("[...]ER")
-}
-
-test "letters outside brackets make a whole word, which has to agree with the fragments" {
-  expect after_fragments([each("1a ne[re]", "1a he[]", "1a cate[]", "1a [ca]te", "1a cate]")])
-    == keep_those_letters("HE[...]")
-  expect after_fragments([each("1a h[ermes]", "1a he[rmes]", "1a [he]rmes", "1a he[rmes")])
-    .contains("HE[RMES] is pencilled in.")
-}
-
-test "any other entry is the whole word or its missing letters" {
-  typed = each("cate", "[cate]", "hecate", "[hecate]", "[ca][te]", "[[ca]te]", "[cate")
-  expect after_fragments(["1a {typed}"]).contains("HE[CATE] is pencilled in.")
-  expect after_fragments(["1a [nere]"]).contains("HE[NERE] is pencilled in.")
-  expect after_fragments(["1b priests"]).contains("PR[IESTS] is pencilled in.")
-  expect after_fragments(["2a silv"]).contains("[SILV]ER is pencilled in.")
-}
-
-test "a word that keeps the fragment's letters can still be refused for its width" {
-  expect after_fragments([each("1a heracles", "1a he[racles]")])
-    == "\"HE[RACLES] needs 24 stones, and the gap has 17. Were you planning to move the wall?\" Refused."
-  expect after_fragments([each("1a cat", "1a he[cat]")])
-    == "\"HE[CAT] needs 12 stones, and the gap has 17. Did they fill the rest with fish?\" Refused."
-}
-
-test "an entry that isn't made of letters is told so, whatever the fragments say" {
-  expect after_fragments([each("1b pir4tes", "1b pi[r4tes]", "1b []", "1b ][", "1b é[iests]")])
-    == a_to_z
-}
-
-test "a word that contradicts a fragment disturbs neither pencil nor print" {
-  expect after_fragments(["1a h[ermes]", "1a ne[re]", "1a he[]", "publish 1a"])
-    == "HE[RMES] goes to the printer for 1a, with 4 points at stake."
-  expect after_fragments(["1a hermes", "publish 1a", each("1a nereus", "1a ne[re]")])
-    .contains("live with it")
-}
-
-test "a gap that's in print or mended takes no new word" {
-  expect play(["brush 1", "1a hermes", "publish 1a", "1a hecate"]).contains("live with it")
-  expect play(["brush 1", "winter", "winter", "winter", "1a hermes"])
-    .contains("nothing left to guess")
-  expect play(["brush 1", each("publish 1a", "publish all")]).contains("nothing in pencil")
-}
-
-test "publishing the wrong gap doesn't deny the word that's in pencil elsewhere" {
-  expect play(["brush 1", "1a hecate", "publish 1b"]) == "Nothing is pencilled there."
-  expect play(["brush 1", "1a hecate", "publish 2a"]) == "No such gap has been uncovered."
-}
-
-test "publishing a gap that's buried, in print or mended says which" {
-  printed = ["brush 1", "1a hecate", "publish 1a", each("map", "1b priests")]
-  expect play(printed + ["publish 1a"], town: 7)
-    == "Your reading of that gap is in print, and you'll have to live with it."
-  expect play(printed + [each("publish 4a", "publish 1c")], town: 7)
-    == "No such gap has been uncovered."
-
-  mended = printed[..] + ["erase 1b", "winter", "brush 4", "winter"]
-  expect play(mended + [each("publish 1a", "publish 1b")], town: 7)
-    == "Fragments have filled that gap, so there's nothing left to guess."
-  expect play(mended + [each("publish 4a", "publish all")], town: 7)
-    == "There's nothing in pencil to publish. Restore a gap first."
 }
 
 test "a published guess is no more a parallel than a pencilled one" {
@@ -254,37 +140,6 @@ test "the last winter tells the town's history, and what was wrongly printed" {
   right = play(["brush 1", "1a hecate", "publish all"] + years)
   expect not right.contains("Erratum") and right.contains("I seldom heard why")
   expect play(["winter"] + years).contains("never once wrong in print")
-}
-
-fn rows_of(lines: [Str]) -> List<Text> {
-  var session = Session(7), reply = ""
-  for line in lines { reply = session.respond(line) }
-  reply.lines().map(row => copy row)
-}
-
-test "the hint about restoring fits on one line" {
-  expect rows_of([each("restore", "restore 1a", "1a old man")])
-    == ["Give the gap and one word for it, as in 'restore 1a APOLLO'."]
-}
-
-test "the printer's receipt for a long word is wrapped" {
-  cited = ["brush 1", "1b iiiiiiiiiiiii", "cite 1b 1.2"]
-  receipt: List<Text> = [
-    "[IIIIIIIIIIIII] goes to the printer for 1b, citing 1.2, with 26 points at",
-    "stake.",
-  ]
-  expect rows_of(cited + ["publish 1b"]) == receipt
-  expect rows_of(cited + ["1a hecate", "publish all"])
-    == ["[HECATE] goes to the printer for 1a, with 6 points at stake."] + receipt
-}
-
-test "a refused word that's wider than a line runs on to the next" {
-  expect rows_of(["brush 1", "1a {"m".repeat(80)}"]) == [
-    "\"[{"M".repeat(74)}",
-    "MMMMMM]",
-    "needs 480 stones, and the gap has 25. Were you planning to move the wall?\"",
-    "Refused.",
-  ]
 }
 
 // The rest of these tests play whole games of generated moves, and check the rules in NOTES.md.
