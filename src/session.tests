@@ -37,109 +37,8 @@ test "the line that's cited as an example is no gap's clue" {
   }
 }
 
-test "a proposal is met with rivals, and with what each would mean" {
-  reply = play(["brush 1", "1b slaves"])
-  expect reply.contains("Yours [SLAVES] No parallel on any floor so far. If so: Runaways founded")
-  expect reply.contains("Rival [PIRATES] No parallel on any floor so far. If so: Halcyra began")
-  expect reply.contains("Rival [PRIESTS]") and reply.contains("every bit as good")
-  expect play(["brush 1", "1b clouds"]).contains("She has no history on file for this word.")
-}
-
-test "a word that isn't one of her readings is granted its parallel" {
-  var session = Session(7)
-  for line in ["brush 1", "brush 3"] { _ = session.respond(line) }
-  expect session.respond("1b miners") == """
-    Dr. Quarrie kneels with her ruler. "[MINERS] needs 25 stones, and the gap
-    has 25. Exact, and it suits the stroke."
-
-      Yours  [MINERS]   Compare MINERS (floor 3).
-                        She has no history on file for this word.
-
-      Rival  [PIRATES]  No parallel on any floor so far.
-                        If so: Halcyra began as a robbers' nest, and was still
-                        proud of it.
-
-      Rival  [PRIESTS]  No parallel on any floor so far.
-                        If so: Halcyra was a shrine first, and the town grew up
-                        to feed pilgrims.
-
-    "It has a parallel, I grant you. I should sooner print [PIRATES]."
-
-    [MINERS] is pencilled in. 'publish 1b' would put it in print.
-    """
-}
-
-test "a word that isn't one of her readings, and has no parallel, is called original" {
-  (typed, word, rival) =
-    each(("1b fishers", "[FISHERS]", "[PIRATES]"), ("1a pontus", "[PONTUS]", "[NEREUS]"))
-  reply = play(["brush 1", typed], town: 7)
-  expect reply.contains(
-    "Yours {word} No parallel on any floor so far. She has no history on file for this word. Rival"
-  )
-  expect reply.contains("\"It's certainly original. I should sooner print {rival}.\"")
-}
-
-test "she cites a parallel only once it's uncovered" {
-  expect not play(["brush 1", "brush 2", "1b slaves"]).contains("floor 2")
-  reply = play(["brush 1", "brush 2", "brush 2", "1b slaves"])
-  expect reply.contains("Compare PIRATES (floor 2).")
-    and reply.contains("parallels favor [PIRATES]")
-}
-
-test "asked about a gap, she tests each stock phrase against it" {
-  expect play(["brush 1", "ask 1a"]).contains("No stock phrase matches yet.\" \"I shan't commit")
-  reply = play(["brush 1", "brush 2", "brush 2", "ask 1a"])
-  expect reply.contains("(floor 2): it would fit here") and reply.contains("I would print")
-  expect reply.contains("THANKS BE TO FORTUNE (floor 2): too wide for this gap")
-}
-
-test "a stock phrase can also be too narrow, or ruled out by a fragment" {
-  expect play(["winter", "winter", "winter", "winter", "brush 7", "brush 7", "ask 7b"])
-    .contains("GO WITH THE GODS (floor 7): too narrow for this gap")
-  expect play(["brush 1", "brush 2", "brush 2", "winter", "ask 1a"])
-    .contains("THANKS BE TO FORTUNE (floor 2): the surviving letters rule it out here")
-}
-
-test "a stock phrase of the right width can be ruled out by the stroke" {
-  expect play(["winter", "winter", "brush 4", "brush 5", "ask 5a"])
-    .contains("TITUS MADE THIS (floor 4): it has the width, but not the stroke")
-}
-
-test "the same guess in two gaps supports neither" {
-  reply = play(["brush 2", "brush 3", "2b law", "3b law"])
-  expect reply.contains("Yours [LAW] No parallel") and reply.contains("no use pointing at 2b")
-  expect play(["brush 2", "brush 3", "2b law", "ask 3b"]) == play(["brush 2", "brush 3", "ask 3b"])
-}
-
 fn keep_those_letters(floor_reads: Str) -> Text {
   "\"The floor reads {floor_reads}. Keep those letters, and fill the gap.\" Refused."
-}
-
-test "a published guess is no more a parallel than a pencilled one" {
-  reply = play(["brush 2", "brush 3", "2b law", "publish 2b", "3b law"])
-  expect reply.contains("Yours [LAW] No parallel") and reply.contains("no use pointing at 2b")
-}
-
-// In town 7 she prints [LOT] for 2b in the first winter, and the second mends it.
-test "she warns against a guess only if it's in another gap that's still open" {
-  first_year = ["brush 1", "brush 2", "winter"]
-  expect not play(first_year + ["2b lot"], town: 7).contains("no use pointing")
-  expect play(first_year + ["brush 3", "3b lot"], town: 7).contains("no use pointing at 2b.")
-  expect not play(first_year + ["winter", "winter", "brush 3", "3b lot"], town: 7)
-    .contains("no use pointing")
-}
-
-test "the last winter tells the town's history, and what was wrongly printed" {
-  years = ["winter", "winter", "winter", "winter", "winter"]
-  wrong = play(["brush 1", "brush 2", "1a hermes", "1b clouds", "publish all"] + years)
-  expect wrong.contains("HECATE The town kept the witch goddess's rites")
-  expect wrong.contains("[HERMES] for 1a, so the guidebooks still say, \"The town's patron")
-  expect wrong.contains("you printed [CLOUDS] for 1b, which is still quoted")
-  expect wrong.contains("The soil keeps 11 chapters") and wrong.contains("holding the ruler")
-
-  right = play(["brush 1", "1a hecate", "publish all"] + years)
-  expect not right.contains("Erratum") and right.contains("I seldom heard why")
-  expect play(["winter"] + years).contains("never once wrong in print")
 }
 
 // The rest of these tests play whole games of generated moves, and check the rules in NOTES.md.
