@@ -1,5 +1,6 @@
 import cli
 import io
+import ./help
 import ./session { Session }
 
 // Words Under the Dolphins: restore a lost town's mosaic inscriptions.
@@ -15,7 +16,7 @@ const random_towns = 100_000
 
 fn play(seed: Int) {
   var sitting = Session(seed), input = io.stdin()
-  Console.print(session.welcome(seed) + "\n")
+  Console.print(help.welcome(seed) + "\n")
   while not sitting.is_over {
     typed = input.read_line() else return
     line = typed.utf8_lossy()

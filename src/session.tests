@@ -6,37 +6,6 @@ import ./moves { Move, Spot, Summer, after_moves, lines_for, make_move, pick_gap
 import ./playing { end_season, unwrapped }
 import ./questions { Question }
 
-// Plays the lines, and returns the last reply as one line, so that it doesn't matter where a
-// sentence was wrapped.
-fn play(lines: [Str], town: Int = 1) -> Text {
-  var session = Session(town), reply = ""
-  for line in lines { reply = session.respond(line) }
-  unwrapped(reply)
-}
-
-test "each example in the help is a command" {
-  (example, purpose) = each(commands)
-  expect play([each("help", "?")]).contains("{example} {purpose}")
-  expect command.parse(example) succeeds
-}
-
-test "the welcome and the help tell of footnotes" {
-  expect welcome(7).contains(
-    "stopped to think what they say. When a line tells you more than it tells\nher, 'cite' it.\n"
-  )
-  expect play(["help"]).contains(each("Half the gaps", "as many points again", "five footnotes"))
-}
-
-test "the help lists clue" { expect play(["help"]).contains(" clue 1a ask which line") }
-
-test "the line that's cited as an example is no gap's clue" {
-  citations = (play(["help"]) + play(["cite"])).split_text("cite 1a ").list()[1..]
-  expect citations.size == 2
-  for clue in Question.all.filter_map(question => buried.clue_line(question)) {
-    expect citations.all(rest => not rest.starts_with(clue.label()))
-  }
-}
-
 fn keep_those_letters(floor_reads: Str) -> Text {
   "\"The floor reads {floor_reads}. Keep those letters, and fill the gap.\" Refused."
 }
@@ -44,8 +13,6 @@ fn keep_those_letters(floor_reads: Str) -> Text {
 // The rest of these tests play whole games of generated moves, and check the rules in NOTES.md.
 
 pub fn game_of(session: Session) -> read Game { session.game }
-
-pub fn example_command(spot: Spot) -> Text { commands[spot % commands.size].0 }
 
 fn words_outside_brackets(reply: Str) -> List<Text> {
   var outside = "", depth = 0
