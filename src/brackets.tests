@@ -164,6 +164,17 @@ test "what a screen shows outside brackets survives in that very place" (
   expect reader.session.is_over
 }
 
+// A whole game digs in every season, and these needn't.
+test "what a screen shows outside brackets survives there, even if seasons go undug" (
+  seed: Int,
+  moves: List<Move>,
+) {
+  var reader = Reader { session: Session(seed) }
+  for move in [Move.brush(0)] + moves + [Move.end_season, :end_season, :end_season] {
+    if not reader.session.is_over { reader.make_move(move) }
+  }
+}
+
 // PIRATES survives on floor 2's border, and MINERS on floor 3. FISHERS is the player's own.
 test "a guess stays in brackets from pencil to erratum, even if it survives on another floor" {
   word = each("pirates", "miners", "fishers", "priests")

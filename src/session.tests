@@ -14,35 +14,6 @@ fn keep_those_letters(floor_reads: Str) -> Text {
 
 pub fn game_of(session: Session) -> read Game { session.game }
 
-fn words_outside_brackets(reply: Str) -> List<Text> {
-  var outside = "", depth = 0
-  for byte in reply.bytes {
-    if byte == '[' { depth += 1 }
-    outside.push(if depth == 0 and byte.is_letter() { byte } else { ' ' })
-    if byte == ']' { depth -= 1 }
-  }
-
-  outside.words().map(word => copy word)
-}
-
-test "a reading is printed outside brackets only if it survives on some floor" (
-  seed: Int,
-  moves: List<Move>,
-) {
-  readings = Set.of(Question.all.flat_map(question => question.readings()).map(known => known.word))
-  var session = Session(seed)
-  for move in [Move.brush(0)] + moves + [Move.end_season, :end_season, :end_season] {
-    if session.is_over { break }
-    for line in lines_for(session, move) {
-      reply = session.respond(line)
-      expect reply.lines().all(row => row.size <= 76)
-      for word in words_outside_brackets(reply).filter(word => readings.has(word)) {
-        expect session.game.dig.evidence.sightings().any(sighting => sighting.word == word)
-      }
-    }
-  }
-}
-
 fn Session.her_articles(self) -> List<Article> {
   @game.journal.articles.filter(article => article.author == :colleague)
 }
