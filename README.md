@@ -151,19 +151,19 @@ Dr. Quarrie nor a floor's drawing or a report can look ahead by digging in a cop
 
 ## What's only tested
 - That each word of capitals that a screen shows outside brackets survives in the very place that the
-  screen gives for it, whoever guessed what (src/brackets.tests).
+  screen gives for it, whoever guessed what (src/rules/brackets.tests).
 - That the citations, stock phrases, rivals, remarks and articles on the screen are those of a plain
-  model, which never sees a guess (src/argument.tests).
+  model, which never sees a guess (src/rules/argument.tests).
 - That towns which have yielded the same finds show the same floors, close-ups, replies and articles,
-  although their lost words differ (src/towns.tests).
+  although their lost words differ (src/rules/towns.tests).
 - That the journal, the winter's verdicts and clues, the replies to `clue`, the errata and the parting
-  words agree with a score that's kept by hand (src/score.tests), and that five upheld footnotes
+  words agree with a score that's kept by hand (src/rules/score.tests), and that five upheld footnotes
   convince her where four don't (src/replies/ending.tests).
 - That `cite`, `publish` and `erase` act on the gap that you named, that what the game says of the
-  pencil is true, and that `winter` warns you just when it should (src/pencil.tests).
+  pencil is true, and that `winter` warns you just when it should (src/rules/pencil.tests).
 - That citing a gap's clue and citing another line give the same screens, but for the line itself,
-  until that gap is mended (src/secrecy.tests).
-- That a floor suggests another `brush` just when it would work (src/advice.tests).
+  until that gap is mended (src/rules/secrecy.tests).
+- That a floor suggests another `brush` just when it would work (src/rules/advice.tests).
 - That fragments do turn up each winter, and that the last one fills every uncovered gap.
 - That she never calls a word original if she has a parallel for it, or says that it's the wrong
   kind of word.

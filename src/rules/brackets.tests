@@ -1,11 +1,11 @@
 // A restored letter is always in brackets. So every capital that a screen shows outside them has to
 // survive in the very place that the screen says, whoever guessed what.
-import ./evidence { Evidence, Word }
-import ./floors { Floor, GapId }
-import ./game { Game }
-import ./moves { Move, Summer, lines_for, whole_game }
-import ./playing { unwrapped }
-import ./session { Session, game_of }
+import ../evidence { Evidence, Word }
+import ../floors { Floor, GapId }
+import ../game { Game }
+import ../moves { Move, Summer, lines_for, whole_game }
+import ../playing { unwrapped }
+import ../session { Session, game_of }
 
 // The word as it lies in the floor, with [] where letters are lost.
 fn as_laid(evidence: Evidence, word: Word) -> Text {

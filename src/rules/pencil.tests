@@ -1,11 +1,11 @@
 // Keeps a note of what's in pencil as a player could, from what the game announces. Both the game's
 // own pencil and all that it says about it have to agree with those notes. So do its warnings.
-import ./command { Mistake }
-import ./floors { Floor, GapId }
-import ./help { example_command }
-import ./moves { Move, Spot, lines_for }
-import ./playing { unwrapped }
-import ./session { Session, game_of }
+import ../command { Mistake }
+import ../floors { Floor, GapId }
+import ../help { example_command }
+import ../moves { Move, Spot, lines_for }
+import ../playing { unwrapped }
+import ../session { Session, game_of }
 
 // Unlike a Move, the others may name any gap on the site, even one that's buried, mended or in
 // print.

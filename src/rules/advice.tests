@@ -1,8 +1,8 @@
 // A floor suggests another brush just when that brush would work, which is found out by trying it.
-import ./floors { Floor }
-import ./moves { Spot }
-import ./playing { end_season }
-import ./session { Session }
+import ../floors { Floor }
+import ../moves { Spot }
+import ../playing { end_season }
+import ../session { Session }
 
 const no_days_for_border =
   "The border is still buried, and this season has no days left to clear it."

@@ -1,9 +1,9 @@
 // Dr. Quarrie can't see what's buried. So where two towns have yielded the same evidence, she has
 // to say and print the same in both, although the words under the soil differ.
-import ./buried
-import ./evidence { Evidence }
-import ./playing { lines_to_end_season, play_on }
-import ./session { Session, game_of }
+import ../buried
+import ../evidence { Evidence }
+import ../playing { lines_to_end_season, play_on }
+import ../session { Session, game_of }
 
 // All that the player can learn without digging, as far as her post before the next sieving.
 fn transcript(take session: Session) -> List<Text> {

@@ -1,13 +1,13 @@
 // What Dr. Quarrie says and prints, against a plain model of the rules in NOTES.md. The model reads
 // a dig of its own, in which nobody has ever guessed anything.
-import ./dig { Dig }
-import ./evidence { Evidence, Word }
-import ./floors { Floor, GapId }
-import ./gap { Gap }
-import ./moves { Move, Summer, make_move, whole_game }
-import ./playing { unwrapped }
-import ./questions { Question }
-import ./session { Session, game_of }
+import ../dig { Dig }
+import ../evidence { Evidence, Word }
+import ../floors { Floor, GapId }
+import ../gap { Gap }
+import ../moves { Move, Summer, make_move, whole_game }
+import ../playing { unwrapped }
+import ../questions { Question }
+import ../session { Session, game_of }
 
 // A word that still lacks a letter is none.
 fn legible(evidence: Evidence, line: [Word]) -> List<Text?> {

@@ -1,11 +1,11 @@
 // Keeps the score as a player could, by noting each reading when the game announces that it's in
 // print, and checks the journal, the clues and the ending against those notes.
-import ./buried
-import ./evidence { Evidence }
-import ./floors { GapId }
-import ./moves { Footnote, Move, Summer, lines_for, whole_game }
-import ./playing { unwrapped }
-import ./session { Session, game_of }
+import ../buried
+import ../evidence { Evidence }
+import ../floors { GapId }
+import ../moves { Footnote, Move, Summer, lines_for, whole_game }
+import ../playing { unwrapped }
+import ../session { Session, game_of }
 
 // `printed` is as it was announced, such as HE[CATE], and so is `footnote`, such as 1.5.
 data Note { is_mine: Bool, id: GapId, printed: Text, footnote: Text? }

@@ -1,11 +1,11 @@
 // Until a gap is mended, nothing tells the player whether their footnote is its clue. So two games
 // that differ only in that footnote have to read the same, apart from its number.
-import ./buried
-import ./floors { GapId, LineId }
-import ./moves { Move, Spot, lines_for }
-import ./playing { play_on }
-import ./questions { Choice, Question }
-import ./session { Session, game_of }
+import ../buried
+import ../floors { GapId, LineId }
+import ../moves { Move, Spot, lines_for }
+import ../playing { play_on }
+import ../questions { Choice, Question }
+import ../session { Session, game_of }
 
 // A game in the given season, with its three panels clear, and the borders that have clues.
 fn dug_for_clues(seed: Int, season: Int) -> Session {
