@@ -1,5 +1,5 @@
-// What Dr. Quarrie says and prints, against a plain model of the rules in NOTES.md. The model reads
-// a dig of its own, in which nobody has ever guessed anything.
+// What Dr. Quarrie says and prints, against a plain model of the rules in README.md and NOTES.md.
+// The model reads a dig of its own, in which nobody has ever guessed anything.
 import ../dig { Dig }
 import ../evidence { Evidence, Word }
 import ../floors { Floor, GapId }

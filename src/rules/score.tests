@@ -4,7 +4,7 @@ import ../buried
 import ../evidence { Evidence }
 import ../floors { GapId }
 import ../moves { Footnote, Move, Summer, lines_for, whole_game }
-import ../playing { unwrapped }
+import ../playing { end_season, unwrapped }
 import ../session { Session, game_of }
 
 // `printed` is as it was announced, such as HE[CATE], and so is `footnote`, such as 1.5.
@@ -250,4 +250,23 @@ test "each gap's clue is told when it's due, with a word but no footnote on ever
   }
 
   _ = keep_score(each(0..4), moves)
+}
+
+test "a player who reads every clue rightly is never embarrassed, and beats her" (seed: Int) {
+  var session = Session(seed), last_reply = ""
+  for floors in [[1, 1, 2, 3, 3], [4, 4, 5, 5, 6], [7, 8, 8, 9, 9]] {
+    for floor in floors { _ = session.respond("brush {floor}") }
+    for id, damage in copy game_of(session).dig.evidence.damage {
+      _ = session.respond("{id.label()} {buried.true_word(seed, damage.question)}")
+      if buried.clue_line(damage.question) is some(clue) {
+        _ = session.respond("cite {id.label()} {clue.label()}")
+      }
+    }
+
+    expect session.respond("publish all").count("goes to the printer") == 6
+    last_reply = end_season(edit session)
+  }
+
+  expect session.respond("journal").count("is upheld") == 9
+  expect session.is_over and not last_reply.contains("Erratum") and last_reply.contains("[FRIEND]")
 }

@@ -1,8 +1,9 @@
 // Until a gap is mended, nothing tells the player whether their footnote is its clue. So two games
-// that differ only in that footnote have to read the same, apart from its number.
+// that differ only in that footnote have to read the same, apart from its number. Asking for
+// a clue mustn't change how a game reads, either.
 import ../buried
 import ../floors { GapId, LineId }
-import ../moves { Move, Spot, lines_for }
+import ../moves { Move, Spot, Summer, lines_for, whole_game }
 import ../playing { play_on }
 import ../questions { Choice, Question }
 import ../session { Session, game_of }
@@ -90,5 +91,16 @@ test "citing the clue and citing another line read the same until the gap is men
     for line in screens + lines_for(twins.right, move) {
       if not twins.compare(line) { return }
     }
+  }
+}
+
+test "a game reads the same, however often the player asks for clues" (
+  seed: Int,
+  summers: [Summer; 3],
+) {
+  var asker = Session(seed), quiet = Session(seed)
+  for move in whole_game(summers) {
+    for id in game_of(asker).dig.evidence.gap_ids() { _ = asker.respond("clue {id.label()}") }
+    for line in lines_for(quiet, move) { expect asker.respond(line) == quiet.respond(line) }
   }
 }
