@@ -55,3 +55,14 @@ pub fn lines_to_end_season(session: Session) -> List<Text> {
 
 // The reply as one line, so that it doesn't matter where a sentence was wrapped.
 pub fn unwrapped(reply: Str) -> Text { reply.words().list().join(" ") }
+
+// What a floor's drawing has beside a number such as 1.2, or none if no such line is drawn.
+pub fn drawn_line(take session: Session, number: Str) -> Text? {
+  (floor, _) = number.cut('.')
+  drawing = session.respond("look {floor}")
+  for row in drawing.lines() {
+    if row.strip_prefix("  |")?.strip_suffix("| {number}") is some(words) { return words.trim() }
+  }
+
+  none
+}

@@ -4,7 +4,7 @@ import ../command { Mistake }
 import ../floors { Floor, GapId }
 import ../help { example_command }
 import ../moves { Move, Spot, lines_for }
-import ../playing { unwrapped }
+import ../playing { drawn_line, unwrapped }
 import ../session { Session, game_of }
 
 // Unlike a Move, the others may name any gap on the site, even one that's buried, mended or in
@@ -50,13 +50,6 @@ fn Player.note_restoration(edit self, label: Str, reply: Str) {
   is_lost = @pencil.get(label) != word and @footnotes.swap_remove(label) is not none
   expect reply.ends_with("The old footnote is rubbed out.") == is_lost
   @pencil[label] = word
-}
-
-// What the floor's drawing has beside that number.
-fn drawn_line(take session: Session, number: Str) -> Text? {
-  floor = session.respond("look {number[..1]}")
-  row = try floor.lines().first_where(row => row.ends_with("| {number}"))
-  copy row[3..row.size - 5].trim()
 }
 
 // Returns the reply that's due to citing or publishing a gap that can take no word.

@@ -4,58 +4,78 @@ import ../buried
 import ../evidence { Evidence }
 import ../floors { GapId }
 import ../moves { Footnote, Move, Summer, lines_for, whole_game }
-import ../playing { end_season, unwrapped }
+import ../playing { drawn_line, end_season, unwrapped }
 import ../session { Session, game_of }
 
 // `printed` is as it was announced, such as HE[CATE], and so is `footnote`, such as 1.5.
 data Note { is_mine: Bool, id: GapId, printed: Text, footnote: Text? }
 
-// These were read off the floors.
-const clues = [
-  "1b 1.5", "2a 3.2", "3a 3.4", "4a 4.5", "5b 5.4", "6a 4.3", "7a 8.3", "8a 8.5", "9a 9.4",
-]
-
-fn Note.cites_clue(self) -> Bool {
-  @footnote is some(line) and clues.has("{@id.label()} {line}")
+// These were read off the floors. They're written by hand, so that they check the game's own.
+table KnownClue | gap: Str | floor: Int | line: Int {
+  founders      | "1b"     | 1          | 5
+  trade         | "2a"     | 3          | 2
+  ruler         | "3a"     | 3          | 4
+  lamp          | "4a"     | 4          | 5
+  longing       | "5b"     | 5          | 4
+  islands       | "6a"     | 4          | 3
+  rite          | "7a"     | 8          | 3
+  office        | "8a"     | 8          | 5
+  ending        | "9a"     | 9          | 4
 }
+
+fn KnownClue.number(self) -> Text { "{@floor}.{@line}" }
+
+fn known_clue(id: GapId) -> KnownClue? { KnownClue.all.first_where(clue => clue.gap == id.label()) }
+
+fn Note.cites_clue(self) -> Bool { known_clue(@id) is some(clue) and @footnote == clue.number() }
 
 fn Note.total_stake(self) -> Int {
   if @footnote is none { @stake() } else { @stake() + @stake() }
 }
 
-fn Note.points(self, fate: Int) -> Int {
-  if fate == 1 and @footnote is not none and not @cites_clue() { 0 } else { fate * @total_stake() }
+type Fate = confirmed | undecided | contradicted
+
+fn Note.points(self, fate: Fate) -> Int {
+  match fate {
+    // A footnote that isn't the clue loses as much as its word wins.
+    :confirmed => if @footnote is none or @cites_clue() { @total_stake() } else { 0 }
+    :undecided => 0
+    :contradicted => -@total_stake()
+  }
 }
 
 fn Note.word(self) -> Text { @printed.replace("[", "").replace("]", "") }
 
 fn Note.stake(self) -> Int { @printed.cut(']').0.size - @printed.cut('[').0.size - 1 }
 
-// 1 if it's confirmed, -1 if it's contradicted, and 0 if it's too soon to say.
-fn Note.fate(self, evidence: Evidence) -> Int {
+fn Note.fate(self, evidence: Evidence) -> Fate {
   match evidence.damage[@id].remains {
-    :mended(found) => if found == @word() { 1 } else { -1 }
+    :mended(found) => if found == @word() { :confirmed } else { :contradicted }
     :broken(gap) => if @word().starts_with(gap.head) and @word().ends_with(gap.tail) {
-      0
+      :undecided
     } else {
-      -1
+      :contradicted
     }
   }
 }
 
 fn Note.entry(self, evidence: Evidence) -> Text {
   fate = match @fate(evidence) {
-    1 => "is confirmed, +{@stake()}"
-    0 => "stands so far, with {@stake()} at stake"
-    else => "is an embarrassment, -{@stake()}"
+    :confirmed => "is confirmed, +{@stake()}"
+    :undecided => "stands so far, with {@stake()} at stake"
+    :contradicted => "is an embarrassment, -{@stake()}"
   }
 
   word = "{if @is_mine { "You" } else { "Dr. Quarrie" }}: {@printed} {fate}."
   line = @footnote else return word
   footnote_fate = match @fate(evidence) {
-    1 => if @cites_clue() { "is upheld, +{@stake()}" } else { "is beside the point, -{@stake()}" }
-    0 => "waits, with {@stake()} at stake"
-    else => "falls with the word, -{@stake()}"
+    :confirmed => if @cites_clue() {
+      "is upheld, +{@stake()}"
+    } else {
+      "is beside the point, -{@stake()}"
+    }
+    :undecided => "waits, with {@stake()} at stake"
+    :contradicted => "falls with the word, -{@stake()}"
   }
 
   "{word} Footnote {line} {footnote_fate}."
@@ -88,7 +108,7 @@ fn announced(reply: Str, evidence: Evidence) -> List<Note> {
 fn standing(notes: [Note], is_mine: Bool, evidence: Evidence) -> Text {
   own = notes.filter(note => note.is_mine == is_mine)
   earned = own.sum(note => note.points(note.fate(evidence)))
-  pending = own.filter(note => note.fate(evidence) == 0).sum(note => note.total_stake())
+  pending = own.filter(note => note.fate(evidence) == :undecided).sum(note => note.total_stake())
   if pending == 0 { "{earned}" } else { "{earned} ({pending} at stake)" }
 }
 
@@ -106,7 +126,7 @@ fn check_ending(reply: Str, notes: [Note], seed: Int, evidence: Evidence) {
   var mine = 0, hers = 0, upheld = 0
   for note in notes {
     is_right = note.word() == buried.true_word(seed, evidence.damage[note.id].question)
-    points = note.points(if is_right { 1 } else { -1 })
+    points = note.points(if is_right { :confirmed } else { :contradicted })
     if is_right and note.cites_clue() { upheld += 1 }
     if note.is_mine {
       mine += points
@@ -117,7 +137,8 @@ fn check_ending(reply: Str, notes: [Note], seed: Int, evidence: Evidence) {
   }
 
   has_printed = notes.any(note => note.is_mine)
-  expect reply.count("Erratum") == notes.count(note => note.is_mine and note.fate(evidence) < 0)
+  expect reply.count("Erratum")
+    == notes.count(note => note.is_mine and note.fate(evidence) == :contradicted)
   expect reply.contains("Reputations: you {mine}, Dr. Quarrie {hers}.")
   expect reply.contains("never once wrong in print") == not has_printed
   expect reply.contains("TO MY [FRIEND]") == (has_printed and mine > hers and upheld >= 5)
@@ -128,49 +149,50 @@ fn check_ending(reply: Str, notes: [Note], seed: Int, evidence: Evidence) {
 
 // A winter tells the fate of each word that was standing, and the clue to each gap that it mends.
 fn check_winter(reply: Str, notes: [Note], before: Evidence, evidence: Evidence) {
-  news = notes.filter(note => note.fate(before) == 0)
+  news = notes.filter(note => note.fate(before) == :undecided)
   for note in news { expect reply.contains(note.entry(evidence)) }
   expect reply.count("Footnote") == news.count(note => note.footnote is not none)
 
   mended = evidence.gap_ids()
     .filter(id => before.open_gap(id) is not none and evidence.open_gap(id) is none)
-  due = clues.filter(clue => mended.any(id => clue.starts_with(id.label())))
+  due = mended.filter_map(id => known_clue(id))
   expect reply.count("Its clue") == due.size
   for clue in due {
     floor_lines = evidence.passages.sum(passage => {
-      if passage.floor.number() == clue[3] - '0' { passage.lines.size } else { 0 }
+      if passage.floor.number() == clue.floor { passage.lines.size } else { 0 }
     })
 
-    entry = reply.cut_text("{clue[..2]} The last pieces").1?.cut_text("Its clue ").1
+    entry = reply.cut_text("{clue.gap} The last pieces").1?.cut_text("Its clue ").1
       else panic("it's told")
-    is_buried = clue[5] - '0' > floor_lines
+    is_buried = clue.line > floor_lines
     expect entry.starts_with(
-      if is_buried { "is still under the soil." } else { "was line {clue[3..]}: " }
+      if is_buried { "is still under the soil." } else { "was line {clue.number()}: " }
     )
   }
 }
 
 // A line can be told only if it's drawn on its floor.
-fn due_clue(edit session: Session, notes: [Note], id: GapId) -> Text {
+fn due_clue(session: Session, notes: [Note], id: GapId) -> Text {
   evidence = game_of(session).dig.evidence
   is_embarrassed_without_footnote = notes.any(note => {
-    note.is_mine and note.id == id and note.fate(evidence) < 0 and note.footnote is none
+    note.is_mine
+      and note.id == id
+      and note.fate(evidence) == :contradicted
+      and note.footnote is none
   })
 
   if evidence.open_gap(id) is not none and not is_embarrassed_without_footnote {
     return "It's too soon for that."
   }
 
-  clue = clues.first_where(clue => clue.starts_with(id.label())) else return "That gap has no clue."
-  floor = session.respond("look {clue[3..4]}")
-  row = floor.lines().first_where(row => row.ends_with("| {clue[3..]}"))
-    else return "Its clue is still under the soil."
-  "Its clue was line {clue[3..]}: {row[3..row.size - 5].trim()}"
+  clue = known_clue(id) else return "That gap has no clue."
+  words = drawn_line(session, clue.number()) else return "Its clue is still under the soil."
+  "Its clue was line {clue.number()}: {words}"
 }
 
 fn check_clues(take session: Session, notes: [Note]) {
   for id in game_of(session).dig.evidence.gap_ids() {
-    due = due_clue(edit session, notes, id)
+    due = due_clue(session, notes, id)
     expect session.respond("clue {id.label()}") == due
   }
 }
