@@ -84,13 +84,12 @@ fn Session.cite(edit self, edit page: Page, id: GapId, line: LineId) {
     return page.say(match reason {
       :no_draft => no_draft_there
       :no_line => "No such line has been uncovered."
-      :has_hole => "\"That line has a hole in it, and I won't have a guess in a footnote.\""
-      :only_parallel => "\"That's only a parallel, and I have it on file.\""
+      :has_hole => talk.hole_in_line
+      :only_parallel => talk.only_a_parallel
     })
   }
 
-  page.say("Dr. Quarrie copies out line {line.label()}: {words.join(" ")}")
-  page.say("\"I fail to see the connection, but it's your footnote.\"")
+  talk.copy_out(edit page, line, words)
   page.say("{@game.drafts[id].reading.text()} has a footnote, which doubles its stake.")
 }
 

@@ -1,7 +1,7 @@
 // What Dr. Quarrie says.
 import ./colleague { Case, Parallel }
 import ./evidence { Evidence }
-import ./floors { GapId }
+import ./floors { GapId, LineId }
 import ./gap { Gap, Objection, Restoration }
 import ./letters { Stroke, width }
 import ./page { Page }
@@ -110,6 +110,17 @@ pub fn no_help_from(guessed_at: [GapId]) -> Text {
   labels = guessed_at.map(id => id.label()).join(" and ")
   "\"And it's no use pointing at {labels}. What's in brackets is a guess, and a guess is not a"
     + " parallel.\""
+}
+
+// Her reasons for refusing a line as a footnote.
+pub const hole_in_line = "\"That line has a hole in it, and I won't have a guess in a footnote.\""
+pub const only_a_parallel = "\"That's only a parallel, and I have it on file.\""
+
+// Her answer to a footnote that she has had to accept. It's the same whether or not that's the
+// clue.
+pub fn copy_out(edit page: Page, line: LineId, words: [Text]) {
+  page.say("Dr. Quarrie copies out line {line.label()}: {words.join(" ")}")
+  page.say("\"I fail to see the connection, but it's your footnote.\"")
 }
 
 fn prospect(gap: Gap, word: Str) -> Str {
