@@ -124,13 +124,12 @@ fn winter_warning(game: Game) -> Text? {
     + " to go on."
 }
 
-fn Session.winter(edit self, edit page: Page) {
-  if not @is_warned and winter_warning(@game) is some(warning) {
+fn Session.winter(edit self, edit page: Page, was_warned: Bool) {
+  if not was_warned and winter_warning(@game) is some(warning) {
     @is_warned = true
     return page.say(warning)
   }
 
-  @is_warned = false
   before = @game
   news = @game.winter()
   report.winter(edit page, before, @game, news)
@@ -149,7 +148,7 @@ table explain(reason: NotOpen) -> Str {
   :in_print      => "Your reading of that gap is in print, and you'll have to live with it."
 }
 
-fn Session.obey(edit self, edit page: Page, order: Command) {
+fn Session.obey(edit self, edit page: Page, order: Command, was_warned: Bool) {
   // Asking for a clue leaves the days, the pencil, the journal and her evidence as they were.
   claim if order is :clue(_) { identical(self, old self) }
 
@@ -170,7 +169,7 @@ fn Session.obey(edit self, edit page: Page, order: Command) {
     }
     :publish_all => @publish(edit page, @game.dig.evidence.gap_ids())
     :journal => report.contents(edit page, @game)
-    :winter => @winter(edit page)
+    :winter => @winter(edit page, was_warned)
     :quit => {
       page.say("You pull the tarpaulins over the dolphins, and go home.")
       @is_over = true
@@ -200,13 +199,9 @@ pub fn Session.respond(edit self, line: Str) -> Text {
       and @is_over == old @is_over
   }
 
-  order = command.parse(line) catch mistake {
-    @is_warned = false
-    return mistake.advice
-  }
-
-  if order != :winter { @is_warned = false }
+  was_warned = replace(edit @is_warned, false)
+  order = command.parse(line) catch mistake { return mistake.advice }
   var page = Page()
-  @obey(edit page, order) catch reason { return explain(reason) }
+  @obey(edit page, order, was_warned) catch reason { return explain(reason) }
   page.text()
 }
