@@ -42,11 +42,26 @@ pub fn Game.gap_at(self, id: GapId) -> Gap {
   @dig.evidence.open_gap(id) else fail NotOpen.mended
 }
 
-// Returns the gap if the player may still pencil a word into it.
+// Returns the gap if the player may still restore it, cite a line for it and publish it.
 pub fn Game.unpublished_gap(self, id: GapId) -> Gap {
   gap = @gap_at(id)
   if @journal.article(:player, id) is not none { fail NotOpen.in_print }
   gap
+}
+
+// Fails with the reason why the player can't.
+fn Game.check_can_publish(self, id: GapId) { _ = @unpublished_gap(id) }
+
+pub fn Game.can_publish(self, id: GapId) -> Bool {
+  claim result == (@dig.evidence.open_gap(id) is not none and @journal.article(:player, id) is none)
+
+  @check_can_publish(id) catch _ { return false }
+  true
+}
+
+// In the order of the site plan.
+pub fn Game.pencilled_gaps(self) -> List<GapId> {
+  @dig.evidence.gap_ids().filter(id => @drafts.has(id))
 }
 
 spec fn Game.keeps_other_drafts_of(self, earlier: Game, id: GapId) -> Bool {
@@ -101,7 +116,7 @@ pub fn Game.cite(edit self, id: GapId, line: LineId) -> List<Text> {
         @dig.evidence.surviving(word) is some(text) and text != draft.word()
       })
 
-  _ = @unpublished_gap(id)
+  @check_can_publish(id)
   edit draft = @drafts.get(id) else fail CannotCite.no_draft
   laid = @dig.evidence.line_at(line) else fail CannotCite.no_line
   words = @dig.evidence.wording(laid) else fail CannotCite.has_hole
@@ -167,16 +182,19 @@ pub fn Game.erase(edit self, id: GapId) -> Bool {
   @drafts.swap_remove(id) is not none
 }
 
-// Puts a draft into print. Returns none if there's no draft for that gap.
+// Puts a draft into print. Returns none if the gap could take one, but has none.
 pub fn Game.publish(edit self, id: GapId) -> Article? {
   claim identical(@dig, old @dig)
   claim @keeps_other_drafts_of(old self, id)
-  claim result?.reading == (old @drafts).get(id)?.reading
-  claim result?.footnote == (old @drafts).get(id)?.footnote
-  claim if result is some(article) { article.author == :player and article.id == id }
+  claim succeeds == (old self).can_publish(id)
+  claim if fails { identical(self, old self) and not @drafts.has(id) }
+  claim if succeeds { result?.reading == (old @drafts).get(id)?.reading }
+  claim if succeeds { result?.footnote == (old @drafts).get(id)?.footnote }
+  claim if succeeds and result is some(article) { article.author == :player and article.id == id }
   claim @journal.articles
-    == old @journal.articles + if result is some(article) { [article] } else { [] }
+    == old @journal.articles + if succeeds and result is some(article) { [article] } else { [] }
 
+  @check_can_publish(id)
   draft = try @drafts.swap_remove(id)
   article = Article { author: :player, id, reading: draft.reading, footnote: draft.footnote }
   @journal.print(article)

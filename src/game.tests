@@ -45,8 +45,19 @@ test "what's published can't be revised, erased or published again" {
   var game = with_draft("HERMES")
   _ = game.publish(god)
   expect game.restore(god, "HECATE") fails NotOpen.in_print
-  expect not game.erase(god) and game.publish(god) is none
+  expect not game.erase(god)
+  expect game.publish(god) fails NotOpen.in_print
   expect game.journal.articles.map(article => article.reading.text()) == ["[HERMES]"]
+}
+
+test "a gap that's buried or mended can't be published, and one with no draft prints nothing" {
+  var game = Game(7)
+  expect game.publish(god) fails NotOpen.not_uncovered
+  _ = game.brush(:court)
+  expect game.can_publish(god) and game.publish(god) is none
+  for _ in 0..2 { _ = game.winter() }
+  expect game.publish(god) fails NotOpen.mended
+  expect not game.can_publish(god) and game.journal.article(:player, god) is none
 }
 
 test "a fragment draws in a draft's brackets, or rubs it out" {

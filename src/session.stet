@@ -93,29 +93,27 @@ fn Session.cite(edit self, edit page: Page, id: GapId, line: LineId) {
   page.say("{@game.drafts[id].reading.text()} has a footnote, which doubles its stake.")
 }
 
-fn Session.publish(edit self, edit page: Page, ids: [GapId]) {
-  var printed = 0
-  for id in ids {
-    article = @game.publish(id) else continue
-    place = id.label() + report.citing(article.footnote)
-    stake = article.total_stake().with_noun("point", "points")
-    receipt = "{article.reading.text()} goes to the printer for {place}, with {stake} at stake."
-    page.item("", receipt)
-    printed += 1
-  }
+const nothing_to_publish = "There's nothing in pencil to publish. Restore a gap first."
 
-  if printed > 0 { return }
-  if @game.drafts.is_empty() {
-    page.say("There's nothing in pencil to publish. Restore a gap first.")
-  } else {
-    page.say(no_draft_there)
-  }
+fn Session.publish(edit self, edit page: Page, id: GapId) {
+  article = @game.publish(id)
+    else return page.say(if @game.drafts.is_empty() { nothing_to_publish } else { no_draft_there })
+
+  place = id.label() + report.citing(article.footnote)
+  stake = article.total_stake().with_noun("point", "points")
+  receipt = "{article.reading.text()} goes to the printer for {place}, with {stake} at stake."
+  page.item("", receipt)
+}
+
+fn Session.publish_all(edit self, edit page: Page) {
+  if @game.drafts.is_empty() { return page.say(nothing_to_publish) }
+  for id in @game.pencilled_gaps() { @publish(edit page, id) }
 }
 
 // Returns none if the season can end without the player being asked twice.
 fn winter_warning(game: Game) -> Text? {
   if not game.drafts.is_empty() {
-    labels = game.drafts.keys().map(id => id.label()).sorted().join(" ")
+    labels = game.pencilled_gaps().map(id => id.label()).join(" ")
     return "Still in pencil: {labels}. Type 'publish all', or 'winter' again to go on."
   }
 
@@ -163,11 +161,8 @@ fn Session.obey(edit self, edit page: Page, order: Command, was_warned: Bool) {
     :cite(id, line) => @cite(edit page, id, line)
     :clue(id) => page.say(report.clue_reply(@game, id))
     :erase(id) => page.say(if @game.erase(id) { "Rubbed out." } else { no_draft_there })
-    :publish(id) => {
-      _ = @game.unpublished_gap(id)
-      @publish(edit page, [id])
-    }
-    :publish_all => @publish(edit page, @game.dig.evidence.gap_ids())
+    :publish(id) => @publish(edit page, id)
+    :publish_all => @publish_all(edit page)
     :journal => report.contents(edit page, @game)
     :winter => @winter(edit page, was_warned)
     :quit => {

@@ -23,10 +23,7 @@ fn progress(dig: Dig, floor: Floor) -> Text {
 
 // The floor's gaps that the player could still publish.
 fn unfinished(game: Game, floor: Floor) -> Text {
-  ids = game.dig.evidence.gaps_on(floor).filter(id => {
-    game.dig.evidence.open_gap(id) is not none and game.journal.article(:player, id) is none
-  })
-
+  ids = game.dig.evidence.gaps_on(floor).filter(id => game.can_publish(id))
   if ids.is_empty() { "" } else { "unpublished: {ids.map(id => id.label()).join(" ")}" }
 }
 
