@@ -8,6 +8,6 @@ limits src/main.stet
   // Nor can she or a screen look ahead by digging in a copy of the site.
   only src/game may use src/dig.Dig.new, src/dig.Dig.brush, src/dig.Dig.winter
   // Only the game can learn the clue to a gap that isn't mended.
-  only src/game may use src/dig.Dig.secret_clue_to
+  only src/game may use src/dig.Dig.secret_clue
   only src/session may use src/game.Game.new, src/game.Game.brush, src/game.Game.winter
   only src/main may use src/session.Session.new, src/session.Session.respond

@@ -159,21 +159,32 @@ pub fn Dig.winter(edit self) -> List<Find> {
   finds.sorted_by(find => find.id.label())
 }
 
-// Tells which line hints at an uncovered gap's word, however early that is. So the limits in
-// package.stet keep it from all but the game, which decides when the player may be told.
-pub fn Dig.secret_clue_to(self, id: GapId) -> LineId? {
-  buried.clue_line(@evidence.damage_at(id).question)
+// The line that hints at a gap's word, which may still be buried. Half the gaps have none.
+pub type Clue = no_clue | at(LineId)
+
+// Tells an uncovered gap's clue, however early that is. So the limits in package.stet keep it from
+// all but the game, which decides when the player may be told.
+pub fn Dig.secret_clue(self, id: GapId) -> Clue {
+  claim match result {
+    :no_clue => buried.clue_line(@evidence.damage_at(id).question) is none
+    :at(line) => buried.clue_line(@evidence.damage_at(id).question) == line
+  }
+
+  if buried.clue_line(@evidence.damage_at(id).question) is some(line) {
+    :at(line)
+  } else {
+    :no_clue
+  }
 }
 
-// Tells which line hinted at a mended word, even if that line is still buried. Returns none if the
-// gap has no clue, or isn't mended yet.
-pub fn Dig.clue_to(self, id: GapId) -> LineId? {
+// Any code may know a mended gap's clue. Returns none until the gap is mended.
+pub fn Dig.clue_if_mended(self, id: GapId) -> Clue? {
   claim if @evidence.damage.get(id) is some(damage) and damage.remains is :mended(_) {
-    result == buried.clue_line(damage.question)
+    result == @secret_clue(id)
   } else {
     result is none
   }
 
   damage = try @evidence.damage.get(id)
-  if damage.remains is :mended(_) { buried.clue_line(damage.question) } else { none }
+  if damage.remains is :mended(_) { @secret_clue(id) } else { none }
 }

@@ -81,13 +81,18 @@ test "nine gaps have a clue, and a winter can name none before its gap is mended
     }
 
     for id in dig.evidence.gap_ids() {
-      expect dig.evidence.open_gap(id) is none or dig.clue_to(id) is none
+      expect (dig.evidence.open_gap(id) is none) == (dig.clue_if_mended(id) is not none)
     }
 
     _ = dig.winter()
   }
 
-  clues = dig.evidence.gap_ids().filter_map(id => "{id.label()} {(try dig.clue_to(id)).label()}")
+  clues = dig.evidence.gap_ids().filter_map(id => {
+    clue = dig.clue_if_mended(id) else panic("the last winter mends every gap")
+    :at(line) = clue else return none
+    "{id.label()} {line.label()}"
+  })
+
   expect clues.join(", ")
     == "1b 1.5, 2a 3.2, 3a 3.4, 4a 4.5, 5b 5.4, 6a 4.3, 7a 8.3, 8a 8.5, 9a 9.4"
 }

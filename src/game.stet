@@ -1,6 +1,6 @@
 // The whole state of play. Guesses are kept beside the dig, and never in it.
 import ./colleague
-import ./dig { Dig, Find }
+import ./dig { Clue, Dig, Find }
 import ./evidence { Evidence }
 import ./floors { Floor, GapId, LineId, Part }
 import ./gap { Gap, Restoration }
@@ -125,43 +125,32 @@ pub fn Game.cite(edit self, id: GapId, line: LineId) -> List<Text> {
   words
 }
 
-// What the player may know of a gap's clue. The line may still be buried.
-pub type Clue = too_soon | no_clue | at(LineId)
-
-pub fn Game.clue_to(self, id: GapId) -> Clue {
+// The clue as the player may know it. Returns none while it's too soon for them to be told.
+pub fn Game.clue_if_due(self, id: GapId) -> Clue? {
   claim succeeds == @dig.evidence.damage.has(id)
 
   // An open gap's clue is told only for a word in print that its letters contradict, with no
   // footnote.
   claim if succeeds {
-    (result == :too_soon)
+    (result is none)
       == (@dig.evidence.open_gap(id) is some(gap)
         and not (@journal.article(:player, id) is some(mine)
           and not gap.agrees_with(mine.reading.word())
           and mine.footnote is none))
   }
 
-  claim if succeeds and result != :too_soon {
-    if result is :at(line) {
-      @dig.secret_clue_to(id) == line
-    } else {
-      @dig.secret_clue_to(id) is none
-    }
-  }
+  claim if succeeds and result is some(clue) { clue == @dig.secret_clue(id) }
 
   // Once the gap is mended, it's the line that the winter names and that footnotes are judged by.
-  claim if succeeds and @dig.evidence.open_gap(id) is none {
-    if result is :at(line) { @dig.clue_to(id) == line } else { @dig.clue_to(id) is none }
-  }
+  claim if succeeds and @dig.evidence.open_gap(id) is none { result == @dig.clue_if_mended(id) }
 
-  damage = @dig.evidence.damage.get(id) else fail NotOpen.not_uncovered
+  if not @dig.evidence.damage.has(id) { fail NotOpen.not_uncovered }
 
   // Any other answer would tell whether a footnote is the clue, which waits for the gap's mending.
   is_due_early = @journal.article(:player, id) is some(mine)
     and mine.verdict(@dig.evidence) == :embarrassed
     and mine.footnote is none
-  if damage.remains is :broken(_) and not is_due_early { return :too_soon }
-  if @dig.secret_clue_to(id) is some(line) { :at(line) } else { :no_clue }
+  if is_due_early { @dig.secret_clue(id) } else { @dig.clue_if_mended(id) }
 }
 
 // The other open gaps in which somebody has restored this word.

@@ -1,5 +1,5 @@
 // Readings in print, and what the fragments make of them.
-import ./dig { Dig }
+import ./dig { Clue, Dig }
 import ./evidence { Evidence, Remains }
 import ./floors { GapId, LineId }
 import ./gap { Restoration }
@@ -62,13 +62,13 @@ pub fn Article.footnote_fate(self, dig: Dig) -> FootnoteFate? {
   claim (result is none) == (@footnote is none)
   claim (result == :upheld)
     == (@footnote is some(cited)
-      and dig.clue_to(@id) == cited
+      and dig.clue_if_mended(@id) == Clue.at(cited)
       and dig.evidence.spells(:damaged(@id), @reading.word()))
 
   line = try @footnote
   match @verdict(dig.evidence) {
     :standing => :waits
-    :confirmed => if dig.clue_to(@id) == line { :upheld } else { :beside_the_point }
+    :confirmed => if dig.clue_if_mended(@id) == Clue.at(line) { :upheld } else { :beside_the_point }
     :embarrassed => :falls
   }
 }
@@ -80,8 +80,9 @@ pub fn Article.total_stake(self) -> Int {
 
 // The points that the footnote has won or lost.
 pub spec fn Article.footnote_earned(self, dig: Dig) -> Int {
-  if @footnote is none or @earned(dig.evidence) == 0 { return 0 }
-  is_won = @earned(dig.evidence) > 0 and dig.clue_to(@id) == @footnote
+  cited = @footnote else return 0
+  if @earned(dig.evidence) == 0 { return 0 }
+  is_won = @earned(dig.evidence) > 0 and dig.clue_if_mended(@id) == Clue.at(cited)
   if is_won { @reading.letters.size } else { -@reading.letters.size }
 }
 

@@ -1,4 +1,5 @@
-// Tells how the published readings have fared.
+// Tells what has come to light: each winter's finds, the gaps' clues, how the words and footnotes
+// in print have fared, and the score.
 import ./dig { Dig, Find }
 import ./evidence { Evidence }
 import ./floors { GapId, LineId }
@@ -88,11 +89,11 @@ pub fn clue_reply(game: Game, id: GapId) -> Text {
     result == "It's too soon for that."
       or result == "That gap has no clue."
       or result == "Its clue is still under the soil."
-      or (game.clue_to(id) is :at(line) and game.dig.evidence.line_at(line) is not none)
+      or (game.clue_if_due(id) is some(:at(line)) and game.dig.evidence.line_at(line) is not none)
   }
 
-  match game.clue_to(id) {
-    :too_soon => "It's too soon for that."
+  clue = game.clue_if_due(id) else return "It's too soon for that."
+  match clue {
     :no_clue => "That gap has no clue."
     :at(line) => describe_clue(line, game.dig.evidence)
   }
@@ -129,8 +130,8 @@ pub fn winter(edit page: Page, before: Game, game: Game, news: Winter) {
       page.item("      ", "Your pencilled {draft.reading.text()} is rubbed out, unpublished.")
     }
 
-    if game.dig.clue_to(find.id) is some(clue) {
-      page.item("      ", describe_clue(clue, game.dig.evidence))
+    if game.dig.clue_if_mended(find.id) is some(:at(line)) {
+      page.item("      ", describe_clue(line, game.dig.evidence))
     }
   }
 }
