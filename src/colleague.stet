@@ -66,7 +66,7 @@ pub fn stock_phrases(evidence: Evidence, id: GapId) -> List<Parallel> {
 }
 
 // All that can be said for one reading.
-pub data Case { reading: Restoration, parallels: List<Parallel> }
+pub data Case { restoration: Restoration, parallels: List<Parallel> }
 
 pub fn Case.weight(self) -> Int {
   claim result == @points()
@@ -82,7 +82,8 @@ pub spec fn Case.points(self) -> Int {
 // Every parallel is the reading's own word, surviving whole on the floor that's cited.
 pub spec fn is_founded(case: Case, evidence: Evidence) -> Bool {
   every parallel in case.parallels {
-    parallel.word == case.reading.gap.head + case.reading.letters + case.reading.gap.tail
+    parallel.word
+        == case.restoration.gap.head + case.restoration.letters + case.restoration.gap.tail
       and evidence.attests(parallel.floor, parallel.word)
   }
 }
@@ -91,22 +92,25 @@ pub spec fn is_founded(case: Case, evidence: Evidence) -> Bool {
 pub spec fn is_complete(case: Case, evidence: Evidence) -> Bool {
   every floor: Floor {
     case.parallels.count(parallel => parallel.floor == floor)
-      == evidence.times_attested(floor, case.reading.word())
+      == evidence.times_attested(floor, case.restoration.word())
   }
 }
 
-pub fn case_for(evidence: Evidence, id: GapId, reading: Restoration) -> Case {
-  claim result.reading == reading and is_founded(result, evidence)
+pub fn case_for(evidence: Evidence, id: GapId, restoration: Restoration) -> Case {
+  claim result.restoration == restoration and is_founded(result, evidence)
   claim is_complete(result, evidence)
 
-  word = reading.word()
-  Case { reading, parallels: all_parallels(evidence, id).filter(parallel => parallel.word == word) }
+  word = restoration.word()
+  Case {
+    restoration,
+    parallels: all_parallels(evidence, id).filter(parallel => parallel.word == word),
+  }
 }
 
 // The readings that she can think of and that fit, with the best supported first.
 pub fn cases(evidence: Evidence, id: GapId) -> List<Case> {
   claim every case in result {
-    evidence.open_gap(id) == case.reading.gap and is_founded(case, evidence)
+    evidence.open_gap(id) == case.restoration.gap and is_founded(case, evidence)
   }
 
   claim every case in result { is_complete(case, evidence) }
@@ -116,7 +120,7 @@ pub fn cases(evidence: Evidence, id: GapId) -> List<Case> {
   claim if evidence.open_gap(id) is some(gap) {
     every known in evidence.damage_at(id).question.readings() {
       if gap.fit(known.word) is some(fitted) {
-        any case in result { case.reading == fitted }
+        any case in result { case.restoration == fitted }
       }
     }
   }
@@ -137,10 +141,12 @@ spec fn outweighs_the_rest(all: [Case], at: Int) -> Bool {
 
 // The reading that she'd put her name to. She won't choose between equals.
 pub fn conviction(evidence: Evidence, id: GapId) -> Restoration? {
-  claim if result is some(reading) { evidence.open_gap(id) == reading.gap }
+  claim if result is some(restoration) { evidence.open_gap(id) == restoration.gap }
   claim if cases(evidence, id) returns all {
-    if result is some(reading) {
-      any at, case in all { case.reading == reading and outweighs_the_rest(all, at) }
+    if result is some(restoration) {
+      any at, case in all {
+        case.restoration == restoration and outweighs_the_rest(all, at)
+      }
     } else {
       every at in 0..all.size { not outweighs_the_rest(all, at) }
     }
@@ -148,5 +154,5 @@ pub fn conviction(evidence: Evidence, id: GapId) -> Restoration? {
 
   ranked = cases(evidence, id)
   best = try ranked.first()
-  if ranked.size > 1 and ranked[1].weight() == best.weight() { none } else { best.reading }
+  if ranked.size > 1 and ranked[1].weight() == best.weight() { none } else { best.restoration }
 }

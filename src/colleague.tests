@@ -25,7 +25,7 @@ fn site(elsewhere: Str, remains: Remains = :broken(Gap { space: 13 })) -> Eviden
 }
 
 fn ranking(evidence: Evidence) -> List<(Text, Int)> {
-  cases(evidence, asked).map(case => (case.reading.text(), case.weight()))
+  cases(evidence, asked).map(case => (case.restoration.text(), case.weight()))
 }
 
 test "a word counts for more with each neighbor that it shares" {
@@ -55,5 +55,5 @@ test "a phrase isn't matched across a gap" {
 
 test "she offers only what agrees with the surviving letters" {
   evidence = site("LAID BY ?", :broken(Gap { head: "L", space: 9 }))
-  expect cases(evidence, other).map(case => case.reading.text()) == ["L[AW]", "L[OT]"]
+  expect cases(evidence, other).map(case => case.restoration.text()) == ["L[AW]", "L[OT]"]
 }

@@ -67,7 +67,7 @@ fn parse_entry(word: Str) -> Entry {
   }
 }
 
-fn restoration(words: [Str]) -> Command {
+fn restore_command(words: [Str]) -> Command {
   [label, word] = words else fail Mistake.wording
   :restore(one_gap([label]), parse_entry(word))
 }
@@ -95,7 +95,7 @@ pub fn parse(line: Str) -> Command {
     ["look", ..] => :look(one_floor(words[1..]))
     ["study", ..] => :study(one_gap(words[1..]))
     ["ask", ..] => :ask(one_gap(words[1..]))
-    ["restore", ..] => restoration(words[1..])
+    ["restore", ..] => restore_command(words[1..])
     ["cite", ..] => citation(words[1..])
     ["clue", ..] => :clue(one_gap(words[1..]))
     ["erase", ..] => :erase(one_gap(words[1..]))
@@ -105,7 +105,7 @@ pub fn parse(line: Str) -> Command {
     ["winter"] => :winter
     ["quit"] => :quit
     [label] if parse_gap(label) is some(id) => :study(id)
-    [label, ..] if parse_gap(label) is not none => restoration(words)
+    [label, ..] if parse_gap(label) is not none => restore_command(words)
     else => fail Mistake.unknown
   }
 }

@@ -9,8 +9,8 @@ import ./report
 fn erratum(game: Game, id: GapId, question: Question) -> Text? {
   article = try game.journal.article(:player, id)
   if article.verdict(game.dig.evidence) != :embarrassed { return none }
-  printed = "Erratum: you printed {article.reading.text()} for {id.label()}"
-  if question.meaning_of(article.reading.word()) is some(meaning) {
+  printed = "Erratum: you printed {article.restoration.text()} for {id.label()}"
+  if question.meaning_of(article.restoration.word()) is some(meaning) {
     "{printed}, so the guidebooks still say, \"{meaning}\""
   } else {
     "{printed}, which is still quoted at dinners."

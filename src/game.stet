@@ -7,9 +7,9 @@ import ./gap { Gap, Restoration }
 import ./journal { Article, Journal }
 
 // A word in pencil, and the line that the player takes for its clue.
-pub data Draft { reading: Restoration, footnote: LineId? = none }
+pub data Draft { restoration: Restoration, footnote: LineId? = none }
 
-pub fn Draft.word(self) -> Text { @reading.word() }
+pub fn Draft.word(self) -> Text { @restoration.word() }
 
 pub type Game {
   pub readonly dig: Dig,
@@ -17,7 +17,7 @@ pub type Game {
   pub readonly journal: Journal = Journal(),
 }
   // Each pencilled restoration has passed the test of its own gap, as that gap is now.
-  claim every id, draft in @drafts { @dig.evidence.open_gap(id) == draft.reading.gap }
+  claim every id, draft in @drafts { @dig.evidence.open_gap(id) == draft.restoration.gap }
   // Nothing is in pencil where the player is already in print.
   claim every id, _ in @drafts { @journal.article(:player, id) is none }
   // No move alters a surviving letter.
@@ -76,7 +76,7 @@ pub fn Game.restore(edit self, id: GapId, letters: Str) -> Restoration {
   claim @keeps_other_drafts_of(old self, id) and @journal == old @journal
   claim if fails { identical(self, old self) }
   claim if succeeds {
-    result.letters == letters and @drafts.get(id)?.reading == result
+    result.letters == letters and @drafts.get(id)?.restoration == result
   }
 
   claim if succeeds {
@@ -93,9 +93,9 @@ pub fn Game.restore(edit self, id: GapId, letters: Str) -> Restoration {
       and gap.admits(letters)
       and @journal.article(:player, id) is none)
 
-  reading = @unpublished_gap(id).restore(letters)
-  if @drafts.get(id)?.word() != reading.word() { @drafts[id] = Draft { reading } }
-  reading
+  restoration = @unpublished_gap(id).restore(letters)
+  if @drafts.get(id)?.word() != restoration.word() { @drafts[id] = Draft { restoration } }
+  restoration
 }
 
 pub type CannotCite = no_draft | no_line | has_hole | only_parallel
@@ -106,7 +106,7 @@ pub fn Game.cite(edit self, id: GapId, line: LineId) -> List<Text> {
   claim @keeps_other_drafts_of(old self, id) and @journal == old @journal
   claim if fails { identical(self, old self) }
   claim if succeeds { @drafts.get(id)?.footnote == line }
-  claim @drafts.get(id)?.reading == (old @drafts).get(id)?.reading
+  claim @drafts.get(id)?.restoration == (old @drafts).get(id)?.restoration
 
   // Whether a line is taken depends on what can be read there, and not on whether it's the clue.
   claim succeeds
@@ -135,7 +135,7 @@ pub fn Game.clue_if_due(self, id: GapId) -> Clue? {
     (result is none)
       == (@dig.evidence.open_gap(id) is some(gap)
         and not (@journal.article(:player, id) is some(mine)
-          and not gap.agrees_with(mine.reading.word())
+          and not gap.agrees_with(mine.restoration.word())
           and mine.footnote is none))
   }
 
@@ -157,7 +157,7 @@ pub fn Game.clue_if_due(self, id: GapId) -> Clue? {
 pub fn Game.also_guessed_at(self, word: Str, id: GapId) -> List<GapId> {
   @dig.evidence.gap_ids().filter(other => {
     is_printed =
-      @journal.articles.any(article => article.id == other and article.reading.word() == word)
+      @journal.articles.any(article => article.id == other and article.restoration.word() == word)
     is_open = @dig.evidence.open_gap(other) is not none
     other != id and is_open and (is_printed or @drafts.get(other)?.word() == word)
   })
@@ -177,7 +177,7 @@ pub fn Game.publish(edit self, id: GapId) -> Article? {
   claim @keeps_other_drafts_of(old self, id)
   claim succeeds == (old self).can_publish(id)
   claim if fails { identical(self, old self) and not @drafts.has(id) }
-  claim if succeeds { result?.reading == (old @drafts).get(id)?.reading }
+  claim if succeeds { result?.restoration == (old @drafts).get(id)?.restoration }
   claim if succeeds { result?.footnote == (old @drafts).get(id)?.footnote }
   claim if succeeds and result is some(article) { article.author == :player and article.id == id }
   claim @journal.articles
@@ -185,7 +185,13 @@ pub fn Game.publish(edit self, id: GapId) -> Article? {
 
   @check_can_publish(id)
   draft = try @drafts.swap_remove(id)
-  article = Article { author: :player, id, reading: draft.reading, footnote: draft.footnote }
+  article = Article {
+    author: :player,
+    id,
+    restoration: draft.restoration,
+    footnote: draft.footnote,
+  }
+
   @journal.print(article)
   article
 }
@@ -197,13 +203,13 @@ fn colleague_articles(evidence: Evidence, printed: Journal) -> List<Article> {
 
   evidence.gap_ids().filter_map(id => {
     if printed.article(:colleague, id) is not none { return none }
-    Article { author: :colleague, id, reading: try colleague.conviction(evidence, id) }
+    Article { author: :colleague, id, restoration: try colleague.conviction(evidence, id) }
   })
 }
 
 // Keeps the drafts that agree with the new letters, with their brackets drawn in to match.
 fn refitted(drafts: Map<GapId, Draft>, evidence: Evidence) -> Map<GapId, Draft> {
-  claim every id, draft in result { evidence.open_gap(id) == draft.reading.gap }
+  claim every id, draft in result { evidence.open_gap(id) == draft.restoration.gap }
   claim every id, draft in result { drafts.get(id)?.word() == draft.word() }
   claim every id, draft in result { drafts.get(id)?.footnote == draft.footnote }
   claim every id, draft in drafts {
@@ -213,8 +219,8 @@ fn refitted(drafts: Map<GapId, Draft>, evidence: Evidence) -> Map<GapId, Draft> 
   var kept = Map<GapId, Draft>()
   for id, draft in drafts {
     gap = evidence.open_gap(id) else continue
-    reading = gap.fit(draft.word()) else continue
-    kept[id] = Draft { ..draft, reading }
+    restoration = gap.fit(draft.word()) else continue
+    kept[id] = Draft { ..draft, restoration }
   }
 
   kept
@@ -229,7 +235,7 @@ pub fn Game.winter(edit self) -> Winter {
   claim every article in result.hers {
     article.author == :colleague
       and article.footnote is none
-      and colleague.conviction(old @dig.evidence, article.id) == article.reading
+      and colleague.conviction(old @dig.evidence, article.id) == article.restoration
   }
 
   claim every id, _ in old @dig.evidence.damage {

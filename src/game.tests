@@ -14,7 +14,7 @@ test "a draft can be replaced or erased, and outlasts a refused one" {
   _ = game.restore(god, "HERMES")
   _ = game.restore(god, "HECATE")
   expect game.restore(god, "HERA") fails gap.Objection.too_narrow
-  expect game.drafts[god].reading.text() == "[HECATE]"
+  expect game.drafts[god].restoration.text() == "[HECATE]"
   expect game.erase(god) and not game.erase(god)
 }
 
@@ -47,7 +47,7 @@ test "what's published can't be revised, erased or published again" {
   expect game.restore(god, "HECATE") fails NotOpen.in_print
   expect not game.erase(god)
   expect game.publish(god) fails NotOpen.in_print
-  expect game.journal.articles.map(article => article.reading.text()) == ["[HERMES]"]
+  expect game.journal.articles.map(article => article.restoration.text()) == ["[HERMES]"]
 }
 
 test "a gap that's buried or mended can't be published, and one with no draft prints nothing" {
@@ -64,7 +64,7 @@ test "a fragment draws in a draft's brackets, or rubs it out" {
   var agreeing = with_draft("HERMES"), contradicted = with_draft("NEREUS")
   _ = agreeing.winter()
   _ = contradicted.winter()
-  expect agreeing.drafts[god].reading.text() == "HE[RMES]" and contradicted.drafts.is_empty()
+  expect agreeing.drafts[god].restoration.text() == "HE[RMES]" and contradicted.drafts.is_empty()
   expect agreeing.publish(god)?.stake() == 4
 }
 
@@ -73,7 +73,7 @@ test "she prints once on a gap, before the fragments come, and only when convinc
   _ = game.brush(:merchant)
 
   // 1a and 2b have parallels. Nothing that she can count settles 1b or 2a.
-  expect game.winter().hers.map(article => (article.id.label(), article.reading.text()))
+  expect game.winter().hers.map(article => (article.id.label(), article.restoration.text()))
     == [("1a", "[HECATE]"), ("2b", "[LOT]")]
   expect game.winter().hers.all(article => article.id != god)
 }

@@ -9,8 +9,8 @@ pub table Author | title: Str {
   colleague      | "Dr. Quarrie"
 }
 
-// `reading` keeps its gap as it was on the day, so its brackets never move.
-pub data Article { author: Author, id: GapId, reading: Restoration, footnote: LineId? = none }
+// `restoration` keeps its gap as it was on the day, so its brackets never move.
+pub data Article { author: Author, id: GapId, restoration: Restoration, footnote: LineId? = none }
 
 pub type Verdict = standing | confirmed | embarrassed
 
@@ -28,18 +28,18 @@ pub fn verdict(word: Str, remains: Remains) -> Verdict {
 }
 
 pub fn Article.verdict(self, evidence: Evidence) -> Verdict {
-  verdict(@reading.word(), evidence.damage_at(@id).remains)
+  verdict(@restoration.word(), evidence.damage_at(@id).remains)
 }
 
 // An author stakes a point on each letter in brackets, so it pays to print before the fragments
 // come, if one is right.
-pub fn Article.stake(self) -> Int { @reading.letters.size }
+pub fn Article.stake(self) -> Int { @restoration.letters.size }
 
 // The points that the article has won or lost, going by the letters that have been found.
 pub spec fn Article.earned(self, evidence: Evidence) -> Int {
   damage = evidence.damage.get(@id) else return 0
-  word = @reading.gap.head + @reading.letters + @reading.gap.tail
-  bracketed = @reading.letters.size
+  word = @restoration.gap.head + @restoration.letters + @restoration.gap.tail
+  bracketed = @restoration.letters.size
   match damage.remains {
     :mended(found) => if found == word { bracketed } else { -bracketed }
     :broken(gap) => if gap.agrees_with(word) { 0 } else { -bracketed }
@@ -63,7 +63,7 @@ pub fn Article.footnote_fate(self, dig: Dig) -> FootnoteFate? {
   claim (result == :upheld)
     == (@footnote is some(cited)
       and dig.clue_if_mended(@id) == Clue.at(cited)
-      and dig.evidence.spells(:damaged(@id), @reading.word()))
+      and dig.evidence.spells(:damaged(@id), @restoration.word()))
 
   line = try @footnote
   match @verdict(dig.evidence) {
@@ -83,7 +83,7 @@ pub spec fn Article.footnote_earned(self, dig: Dig) -> Int {
   cited = @footnote else return 0
   if @earned(dig.evidence) == 0 { return 0 }
   is_won = @earned(dig.evidence) > 0 and dig.clue_if_mended(@id) == Clue.at(cited)
-  if is_won { @reading.letters.size } else { -@reading.letters.size }
+  if is_won { @restoration.letters.size } else { -@restoration.letters.size }
 }
 
 pub fn Article.footnote_credit(self, dig: Dig) -> Int {
@@ -99,7 +99,7 @@ pub fn Article.footnote_credit(self, dig: Dig) -> Int {
 
 // Until the gap is mended, neither a footnote's fate nor the score tells one line from another.
 pub proof fn any_line_fares_alike(one: Article, other: Article, dig: Dig) {
-  require one.id == other.id and one.reading == other.reading
+  require one.id == other.id and one.restoration == other.restoration
   require one.footnote is not none and other.footnote is not none
   require dig.evidence.open_gap(one.id) is not none
 
@@ -144,7 +144,7 @@ pub fn Journal.at_stake(self, author: Author, evidence: Evidence) -> Int {
   claim result == @articles.sum(article => {
     is_undecided = article.author == author and article.earned(evidence) == 0
     bets = if article.footnote is none { 1 } else { 2 }
-    if is_undecided { bets * article.reading.letters.size } else { 0 }
+    if is_undecided { bets * article.restoration.letters.size } else { 0 }
   })
 
   @articles

@@ -32,7 +32,7 @@ pub fn outcome(article: Article, dig: Dig) -> Text {
     :embarrassed => "is an embarrassment, -{article.stake()}"
   }
 
-  word = "{article.author.title}: {article.reading.text()} {fate}."
+  word = "{article.author.title}: {article.restoration.text()} {fate}."
   if footnote_outcome(article, dig) is some(footnote) { "{word}\n{footnote}" } else { word }
 }
 
@@ -102,8 +102,8 @@ pub fn clue_reply(game: Game, id: GapId) -> Text {
 // `before` is the game as it was when the season ended.
 pub fn winter(edit page: Page, before: Game, game: Game, news: Winter) {
   if not news.hers.is_empty() {
-    readings = news.hers.map(article => "{article.reading.text()} for {article.id.label()}")
-    page.say("Dr. Quarrie catches the last post, and publishes {readings.join(", ")}.")
+    printed = news.hers.map(article => "{article.restoration.text()} for {article.id.label()}")
+    page.say("Dr. Quarrie catches the last post, and publishes {printed.join(", ")}.")
   }
 
   page.say(
@@ -127,7 +127,7 @@ pub fn winter(edit page: Page, before: Game, game: Game, news: Winter) {
     }
 
     if before.drafts.get(find.id) is some(draft) and not game.drafts.has(find.id) {
-      page.item("      ", "Your pencilled {draft.reading.text()} is rubbed out, unpublished.")
+      page.item("      ", "Your pencilled {draft.restoration.text()} is rubbed out, unpublished.")
     }
 
     if game.dig.clue_if_mended(find.id) is some(:at(line)) {

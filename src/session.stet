@@ -44,13 +44,13 @@ fn Session.propose(edit self, edit page: Page, id: GapId, entry: Entry) -> Resto
     return none
   }
 
-  draft = @game.restore(id, letters) catch Objection(objection) {
+  restoration = @game.restore(id, letters) catch Objection(objection) {
     page.say(talk.refusal(gap, letters, objection))
     return none
   }
 
-  talk.review(edit page, @game.dig.evidence, id, draft)
-  draft
+  talk.review(edit page, @game.dig.evidence, id, restoration)
+  restoration
 }
 
 fn Session.restore(edit self, edit page: Page, id: GapId, entry: Entry) {
@@ -68,10 +68,10 @@ fn Session.restore(edit self, edit page: Page, id: GapId, entry: Entry) {
   }
 
   had_footnote = @game.drafts.get(id)?.footnote is not none
-  draft = @propose(edit page, id, entry) else return
-  echoes = @game.also_guessed_at(draft.word(), id)
+  restoration = @propose(edit page, id, entry) else return
+  echoes = @game.also_guessed_at(restoration.word(), id)
   if not echoes.is_empty() { page.say(talk.no_help_from(echoes)) }
-  page.say("{draft.text()} is pencilled in. 'publish {id.label()}' would put it in print.")
+  page.say("{restoration.text()} is pencilled in. 'publish {id.label()}' would put it in print.")
   if had_footnote and @game.drafts[id].footnote is none {
     page.say("The old footnote is rubbed out.")
   }
@@ -90,7 +90,7 @@ fn Session.cite(edit self, edit page: Page, id: GapId, line: LineId) {
   }
 
   talk.copy_out(edit page, line, words)
-  page.say("{@game.drafts[id].reading.text()} has a footnote, which doubles its stake.")
+  page.say("{@game.drafts[id].restoration.text()} has a footnote, which doubles its stake.")
 }
 
 const nothing_to_publish = "There's nothing in pencil to publish. Restore a gap first."
@@ -101,7 +101,7 @@ fn Session.publish(edit self, edit page: Page, id: GapId) {
 
   place = id.label() + report.citing(article.footnote)
   stake = article.total_stake().with_noun("point", "points")
-  receipt = "{article.reading.text()} goes to the printer for {place}, with {stake} at stake."
+  receipt = "{article.restoration.text()} goes to the printer for {place}, with {stake} at stake."
   page.item("", receipt)
 }
 

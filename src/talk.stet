@@ -38,18 +38,18 @@ pub fn contradiction(gap: Gap) -> Text {
   "\"The floor reads {gap.bracketed("...")}. Keep those letters, and fill the gap.\" Refused."
 }
 
-fn acceptance(draft: Restoration) -> Text {
-  used = width(draft.letters)
-  fit = if used > draft.gap.space {
+fn acceptance(restoration: Restoration) -> Text {
+  used = width(restoration.letters)
+  fit = if used > restoration.gap.space {
     "A squeeze, but I've seen worse"
-  } else if used < draft.gap.space {
+  } else if used < restoration.gap.space {
     "A little loose, but it will do"
   } else {
     "Exact"
   }
 
-  strokes = if draft.gap.strokes.is_empty() { "" } else { ", and it suits the stroke" }
-  "\"{measurement(draft.gap, draft.letters)} {fit}{strokes}.\""
+  strokes = if restoration.gap.strokes.is_empty() { "" } else { ", and it suits the stroke" }
+  "\"{measurement(restoration.gap, restoration.letters)} {fit}{strokes}.\""
 }
 
 fn citation(parallel: Parallel) -> Text { "{parallel.phrase()} (floor {parallel.floor.number()})" }
@@ -61,20 +61,20 @@ fn set_out(edit page: Page, whose: Str, case: Case, question: Question) {
     "Compare {case.parallels.map(parallel => citation(parallel)).join(", ")}."
   }
 
-  consequence = if question.meaning_of(case.reading.word()) is some(meaning) {
+  consequence = if question.meaning_of(case.restoration.word()) is some(meaning) {
     "If so: {meaning}"
   } else {
     "She has no history on file for this word."
   }
 
-  lead = "  {whose.pad_end(7)}{case.reading.text().pad_end(10)} "
+  lead = "  {whose.pad_end(7)}{case.restoration.text().pad_end(10)} "
   page.space()
   page.item(lead, "{support}\n{consequence}")
 }
 
 fn judgment(mine: Case, rivals: [Case], is_known: Bool) -> Text {
   best = rivals.first() else return "I've tried to find a rival that fits, and I can't. How dull."
-  rival = best.reading.text()
+  rival = best.restoration.text()
   if not is_known {
     remark = if mine.parallels.is_empty() {
       "It's certainly original."
@@ -95,14 +95,14 @@ fn judgment(mine: Case, rivals: [Case], is_known: Bool) -> Text {
 }
 
 // Her answer to a restoration that she has had to accept.
-pub fn review(edit page: Page, evidence: Evidence, id: GapId, draft: Restoration) {
+pub fn review(edit page: Page, evidence: Evidence, id: GapId, restoration: Restoration) {
   question = evidence.damage_at(id).question
-  mine = colleague.case_for(evidence, id, draft)
-  rivals = colleague.cases(evidence, id).filter(case => case.reading != draft)
-  page.say("Dr. Quarrie kneels with her ruler. {acceptance(draft)}")
+  mine = colleague.case_for(evidence, id, restoration)
+  rivals = colleague.cases(evidence, id).filter(case => case.restoration != restoration)
+  page.say("Dr. Quarrie kneels with her ruler. {acceptance(restoration)}")
   set_out(edit page, "Yours", mine, question)
   for rival in rivals { set_out(edit page, "Rival", rival, question) }
-  page.say("\"{judgment(mine, rivals, question.meaning_of(draft.word()) is not none)}\"")
+  page.say("\"{judgment(mine, rivals, question.meaning_of(restoration.word()) is not none)}\"")
 }
 
 // For a word that has been restored in other gaps too.
@@ -148,10 +148,12 @@ pub fn advice(edit page: Page, evidence: Evidence, id: GapId, gap: Gap) {
     page.item("  * ", "{citation(phrase)}: {prospect(gap, phrase.word)}")
   }
 
-  if colleague.conviction(evidence, id) is some(reading) {
-    page.say("\"As things stand, I would print {reading.text()}.\"")
-    set_out(edit page, "Hers", colleague.case_for(evidence, id, reading), question)
+  if colleague.conviction(evidence, id) is some(restoration) {
+    page.say("\"As things stand, I would print {restoration.text()}.\"")
+    set_out(edit page, "Hers", colleague.case_for(evidence, id, restoration), question)
   } else if colleague.cases(evidence, id).first() is some(case) {
-    page.say("\"I shan't commit myself. One might try {case.reading.text()}, if one liked risk.\"")
+    page.say(
+      "\"I shan't commit myself. One might try {case.restoration.text()}, if one liked risk.\""
+    )
   }
 }

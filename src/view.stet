@@ -38,8 +38,8 @@ pub fn site_plan(edit page: Page, game: Game) {
 
 // The player's letters for the gap, in pencil or in print, unless a fragment has contradicted them.
 fn my_letters(game: Game, id: GapId, gap: Gap) -> Text? {
-  if game.drafts.get(id) is some(draft) { return draft.reading.letters }
-  word = (try game.journal.article(:player, id)).reading.word()
+  if game.drafts.get(id) is some(draft) { return draft.restoration.letters }
+  word = (try game.journal.article(:player, id)).restoration.word()
   copy try gap.missing_from(word)
 }
 
@@ -51,7 +51,7 @@ fn word_text(game: Game, word: Word) -> Text {
   }
 
   claim if word is :damaged(id) and game.drafts.get(id) is some(draft) {
-    result == draft.reading.text()
+    result == draft.restoration.text()
   }
 
   match word {
@@ -91,7 +91,7 @@ fn gap_status(game: Game, id: GapId) -> Text {
     if evidence.open_gap(id) is some(gap) { "{gap.space} stones wide." } else { "Mended." }
   )
   if game.drafts.get(id) is some(draft) {
-    notes.push("In pencil: {draft.reading.text()}{report.citing(draft.footnote)}")
+    notes.push("In pencil: {draft.restoration.text()}{report.citing(draft.footnote)}")
   }
 
   for article in game.journal.articles {
