@@ -24,7 +24,7 @@ pub table Mistake | advice: Str {
   floor           | "Which floor? They're numbered 1 to 9, as in 'brush 1' or 'look 1'."
   gap             | "Which gap? Give its floor and its letter, as in 1a."
   wording         | "Give the gap and one word for it, as in 'restore 1a APOLLO'."
-  citation        | "Give the gap and a line's number, as in 'cite 1a 1.2'."
+  footnote        | "Give the gap and a line's number, as in 'cite 1a 1.2'."
 }
 
 fn parse_floor(word: Str) -> Floor? { Floor.numbered(try word.to_int()) }
@@ -78,10 +78,10 @@ fn parse_line_id(word: Str) -> LineId? {
   LineId { floor: try Floor.numbered(try floor.to_digit(10)), number: try number.to_digit(10) }
 }
 
-fn citation(words: [Str]) -> Command {
-  [label, number] = words else fail Mistake.citation
-  id = parse_gap(label) else fail Mistake.citation
-  line = parse_line_id(number) else fail Mistake.citation
+fn cite_command(words: [Str]) -> Command {
+  [label, number] = words else fail Mistake.footnote
+  id = parse_gap(label) else fail Mistake.footnote
+  line = parse_line_id(number) else fail Mistake.footnote
   :cite(id, line)
 }
 
@@ -96,7 +96,7 @@ pub fn parse(line: Str) -> Command {
     ["study", ..] => :study(one_gap(words[1..]))
     ["ask", ..] => :ask(one_gap(words[1..]))
     ["restore", ..] => restore_command(words[1..])
-    ["cite", ..] => citation(words[1..])
+    ["cite", ..] => cite_command(words[1..])
     ["clue", ..] => :clue(one_gap(words[1..]))
     ["erase", ..] => :erase(one_gap(words[1..]))
     ["publish", "all"] => :publish_all
@@ -126,12 +126,12 @@ test "a restoration can be typed in several ways" {
   ) fails :gap
 }
 
-test "a citation is a gap, and then two digits from 1 to 9 around a dot" {
+test "a footnote is a gap, and then two digits from 1 to 9 around a dot" {
   expect parse("CITE 2B 9.1")
     == :cite(GapId { floor: :merchant, letter: 'b' }, LineId { floor: :quay, number: 1 })
   expect parse(
     each("cite", "cite 1b", "cite 1.2 1b", "cite 0b 1.2", "cite 1b 1.2 1.4")
-  ) fails :citation
+  ) fails :footnote
   number = each("1.10", "1.0", "0.1", "01.2", "1.02", "+1.2", "1,2", "12", "1.", ".2", "1.b", "é2")
-  expect parse("cite 1b {number}") fails :citation
+  expect parse("cite 1b {number}") fails :footnote
 }

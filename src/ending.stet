@@ -63,6 +63,6 @@ pub fn history(edit page: Page, game: Game) {
     page.say("The soil keeps {unasked.with_noun("chapter", "chapters")} for another expedition.")
   }
 
-  report.standings(edit page, game)
+  report.reputations(edit page, game)
   page.say(parting_words(game))
 }

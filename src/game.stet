@@ -32,20 +32,21 @@ pub fn Game.new(seed: Int) -> Game { Game { dig: Dig(seed) } }
 
 pub fn Game.brush(edit self, floor: Floor) -> Part { @dig.brush(floor) }
 
-pub type NotOpen = not_uncovered | mended | in_print
+// Why a command can't act on a gap. One that's in print is still open, and can be studied.
+pub type Unavailable = not_uncovered | mended | in_print
 
 pub fn Game.gap_at(self, id: GapId) -> Gap {
   claim succeeds == (@dig.evidence.open_gap(id) is not none)
   claim if succeeds { @dig.evidence.open_gap(id) == result }
 
-  if not @dig.evidence.damage.has(id) { fail NotOpen.not_uncovered }
-  @dig.evidence.open_gap(id) else fail NotOpen.mended
+  if not @dig.evidence.damage.has(id) { fail Unavailable.not_uncovered }
+  @dig.evidence.open_gap(id) else fail Unavailable.mended
 }
 
 // Returns the gap if the player may still restore it, cite a line for it and publish it.
 pub fn Game.unpublished_gap(self, id: GapId) -> Gap {
   gap = @gap_at(id)
-  if @journal.article(:player, id) is not none { fail NotOpen.in_print }
+  if @journal.article(:player, id) is not none { fail Unavailable.in_print }
   gap
 }
 
@@ -144,7 +145,7 @@ pub fn Game.clue_if_due(self, id: GapId) -> Clue? {
   // Once the gap is mended, it's the line that the winter names and that footnotes are judged by.
   claim if succeeds and @dig.evidence.open_gap(id) is none { result == @dig.clue_if_mended(id) }
 
-  if not @dig.evidence.damage.has(id) { fail NotOpen.not_uncovered }
+  if not @dig.evidence.damage.has(id) { fail Unavailable.not_uncovered }
 
   // Any other answer would tell whether a footnote is the clue, which waits for the gap's mending.
   is_due_early = @journal.article(:player, id) is some(mine)

@@ -5,7 +5,7 @@ const god = GapId { floor: :court, letter: 'a' }
 
 test "a gap has to be uncovered before it's restored" {
   var game = Game(1)
-  expect game.restore(god, "HERMES") fails NotOpen.not_uncovered
+  expect game.restore(god, "HERMES") fails Unavailable.not_uncovered
 }
 
 test "a draft can be replaced or erased, and outlasts a refused one" {
@@ -44,19 +44,19 @@ test "a published reading stands or falls as the fragments come" {
 test "what's published can't be revised, erased or published again" {
   var game = with_draft("HERMES")
   _ = game.publish(god)
-  expect game.restore(god, "HECATE") fails NotOpen.in_print
+  expect game.restore(god, "HECATE") fails Unavailable.in_print
   expect not game.erase(god)
-  expect game.publish(god) fails NotOpen.in_print
+  expect game.publish(god) fails Unavailable.in_print
   expect game.journal.articles.map(article => article.restoration.text()) == ["[HERMES]"]
 }
 
 test "a gap that's buried or mended can't be published, and one with no draft prints nothing" {
   var game = Game(7)
-  expect game.publish(god) fails NotOpen.not_uncovered
+  expect game.publish(god) fails Unavailable.not_uncovered
   _ = game.brush(:court)
   expect game.can_publish(god) and game.publish(god) is none
   for _ in 0..2 { _ = game.winter() }
-  expect game.publish(god) fails NotOpen.mended
+  expect game.publish(god) fails Unavailable.mended
   expect not game.can_publish(god) and game.journal.article(:player, god) is none
 }
 

@@ -36,14 +36,14 @@ pub fn outcome(article: Article, dig: Dig) -> Text {
   if footnote_outcome(article, dig) is some(footnote) { "{word}\n{footnote}" } else { word }
 }
 
-fn standing(game: Game, author: Author) -> Text {
+fn score(game: Game, author: Author) -> Text {
   earned = game.journal.reputation(author, game.dig)
   pending = game.journal.at_stake(author, game.dig.evidence)
   if pending == 0 { "{earned}" } else { "{earned} ({pending} at stake)" }
 }
 
-pub fn standings(edit page: Page, game: Game) {
-  page.say("Reputations: you {standing(game, :player)}, Dr. Quarrie {standing(game, :colleague)}.")
+pub fn reputations(edit page: Page, game: Game) {
+  page.say("Reputations: you {score(game, :player)}, Dr. Quarrie {score(game, :colleague)}.")
 }
 
 pub fn contents(edit page: Page, game: Game) {
@@ -54,7 +54,7 @@ pub fn contents(edit page: Page, game: Game) {
     page.item("  {article.id.label()}  ", outcome(article, game.dig))
   }
 
-  standings(edit page, game)
+  reputations(edit page, game)
 }
 
 fn describe(find: Find, evidence: Evidence) -> Text {

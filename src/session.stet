@@ -5,7 +5,7 @@ import ./command { Command }
 import ./dig { days_per_season }
 import ./ending
 import ./floors { Floor, GapId, LineId }
-import ./game { CannotCite, Game, NotOpen }
+import ./game { CannotCite, Game, Unavailable }
 import ./gap { Entry, Objection, Restoration }
 import ./help
 import ./letters { is_lettering }
@@ -135,12 +135,12 @@ fn Session.winter(edit self, edit page: Page, was_warned: Bool) {
     ending.history(edit page, @game)
     @is_over = true
   } else {
-    report.standings(edit page, @game)
+    report.reputations(edit page, @game)
     view.site_plan(edit page, @game)
   }
 }
 
-table explain(reason: NotOpen) -> Str {
+table explain(reason: Unavailable) -> Str {
   :not_uncovered => "No such gap has been uncovered."
   :mended        => "Fragments have filled that gap, so there's nothing left to guess."
   :in_print      => "Your reading of that gap is in print, and you'll have to live with it."

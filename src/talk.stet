@@ -52,13 +52,15 @@ fn acceptance(restoration: Restoration) -> Text {
   "\"{measurement(restoration.gap, restoration.letters)} {fit}{strokes}.\""
 }
 
-fn citation(parallel: Parallel) -> Text { "{parallel.phrase()} (floor {parallel.floor.number()})" }
+fn quote_parallel(parallel: Parallel) -> Text {
+  "{parallel.phrase()} (floor {parallel.floor.number()})"
+}
 
 fn set_out(edit page: Page, whose: Str, case: Case, question: Question) {
   support = if case.parallels.is_empty() {
     "No parallel on any floor so far."
   } else {
-    "Compare {case.parallels.map(parallel => citation(parallel)).join(", ")}."
+    "Compare {case.parallels.map(parallel => quote_parallel(parallel)).join(", ")}."
   }
 
   consequence = if question.meaning_of(case.restoration.word()) is some(meaning) {
@@ -145,7 +147,7 @@ pub fn advice(edit page: Page, evidence: Evidence, id: GapId, gap: Gap) {
   page.say("Dr. Quarrie opens her card index. \"The line wants {question.sought}. {found}\"")
   page.space()
   for phrase in phrases {
-    page.item("  * ", "{citation(phrase)}: {prospect(gap, phrase.word)}")
+    page.item("  * ", "{quote_parallel(phrase)}: {prospect(gap, phrase.word)}")
   }
 
   if colleague.conviction(evidence, id) is some(restoration) {

@@ -31,7 +31,7 @@ fn Place.words_shared(self, other: Place, step: Int) -> Int {
   }
 }
 
-data Mention { word: Text, points: Int, citation: Text }
+data Mention { word: Text, points: Int, quoted: Text }
 
 // Sets each whole word on the floors beside the gap.
 fn mentions(evidence: Evidence, id: GapId) -> List<Mention> {
@@ -50,7 +50,7 @@ fn mentions(evidence: Evidence, id: GapId) -> List<Mention> {
     word = try place.line[place.at]
     (left, right) = (place.words_shared(holes[0], -1), place.words_shared(holes[0], 1))
     phrase = place.line[place.at - left..place.at + right + 1].filter_map(text => text).join(" ")
-    Mention { word, points: 1 + left + right, citation: "{phrase} (floor {place.floor.number()})" }
+    Mention { word, points: 1 + left + right, quoted: "{phrase} (floor {place.floor.number()})" }
   })
 }
 
@@ -87,7 +87,7 @@ fn Problem.choice(self) -> Text? {
 }
 
 fn Problem.entry(self, whose: Str, word: Str) -> Text {
-  cited = @mentions.filter(mention => mention.word == word).map(mention => mention.citation)
+  cited = @mentions.filter(mention => mention.word == word).map(mention => mention.quoted)
   support = if cited.is_empty() {
     "No parallel on any floor so far"
   } else {
@@ -153,7 +153,7 @@ fn consult(take session: Session, evidence: Evidence) {
     expect advice.ends_with(problem.advice())
     stock = problem.mentions.filter(mention => mention.points >= 3)
     expect advice.split_text(" * ").list()[1..].map(item => copy item.cut(':').0)
-      == stock.map(mention => mention.citation)
+      == stock.map(mention => mention.quoted)
 
     if game_of(session).journal.article(:player, id) is not none { continue }
     hers = problem.ranking()

@@ -71,7 +71,7 @@ fn without_drawings(line: Str, reply: Str, evidence: Evidence) -> Text {
 const frame = ascii_set(" |")
 
 // Checks each phrase that's followed by a floor's number, and returns the other words.
-fn without_citations(text: Str, evidence: Evidence) -> List<Text> {
+fn without_parallels(text: Str, evidence: Evidence) -> List<Text> {
   var kept = List<Text>()
   words = text.words().list()
   for at, word in words {
@@ -116,7 +116,7 @@ fn check_screen(line: Str, reply: Str, game: Game, shapes: Set<(GapId, Text)>) {
   evidence = game.dig.evidence
   var prose = unwrapped(without_drawings(line, with_empty_brackets(reply), evidence))
   for sentence in true_sentences(evidence) { prose = prose.replace(sentence, "") }
-  words = without_citations(prose, evidence)
+  words = without_parallels(prose, evidence)
   expect words.filter(word => not word.has('[') and word.bytes.count(is_capital) > 1) == []
 
   named = "{line} {reply}"

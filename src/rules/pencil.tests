@@ -74,7 +74,7 @@ fn Player.objection(self, label: Str, line: Text?) -> Text? {
   if " {text} ".contains(" {word} ") { "only a parallel" } else { none }
 }
 
-fn Player.check_citation(edit self, label: Str, number: Str, reply: Str) {
+fn Player.check_footnote(edit self, label: Str, number: Str, reply: Str) {
   line = drawn_line(@session, number)
   if @objection(label, line) is some(objection) {
     expect reply.contains(objection)
@@ -153,7 +153,7 @@ fn Player.enter(edit self, line: Str) {
   match line.words().list() {
     _ if Mistake.all.any(mistake => mistake.advice == reply) => {}
     ["erase", label] => @check_erasure(label, reply)
-    ["cite", label, number] => @check_citation(label, number, reply)
+    ["cite", label, number] => @check_footnote(label, number, reply)
     ["publish", wanted] => @check_publication(wanted, reply, earlier)
     ["brush", _] => if reply.starts_with("Floor ") { @has_dug = true }
     ["winter"] => @check_winter(reply, earlier)

@@ -105,7 +105,7 @@ fn announced(reply: Str, evidence: Evidence) -> List<Note> {
   notes
 }
 
-fn standing(notes: [Note], is_mine: Bool, evidence: Evidence) -> Text {
+fn score(notes: [Note], is_mine: Bool, evidence: Evidence) -> Text {
   own = notes.filter(note => note.is_mine == is_mine)
   earned = own.sum(note => note.points(note.fate(evidence)))
   pending = own.filter(note => note.fate(evidence) == :undecided).sum(note => note.total_stake())
@@ -117,8 +117,8 @@ fn journal_page(notes: [Note], evidence: Evidence) -> Text {
     notes.sorted_by(note => note.id.label()).map(note => "{note.id.label()} {note.entry(evidence)}")
   contents = if notes.is_empty() { "Nothing has been published yet." } else { entries.join(" ") }
   "Proceedings of the Halcyra Antiquarian Society {contents}"
-    + " Reputations: you {standing(notes, true, evidence)},"
-    + " Dr. Quarrie {standing(notes, false, evidence)}."
+    + " Reputations: you {score(notes, true, evidence)},"
+    + " Dr. Quarrie {score(notes, false, evidence)}."
 }
 
 // This goes by the words that were really there, and not by what the fragments are said to spell.
