@@ -4,7 +4,7 @@ import ./buried
 import ./evidence { Damage, Evidence, Passage, Remains, Word }
 import ./floors { Floor, GapId, LineId, Part, Season, seasons }
 import ./gap { Fragment, Gap }
-import ./letters { Side, stroke_of }
+import ./letters { stroke_of }
 import ./questions { Question }
 
 // One fewer than it takes to clear a season's three panels and three borders.
@@ -57,7 +57,7 @@ fn unearth(seed: Int, floor: Floor, part: Part) -> (Passage, List<(GapId, Damage
 }
 
 // Spends a day on the floor's panel or, once that's clear, on its border.
-pub fn Dig.brush(edit self, floor: Floor) -> Part {
+pub fn Dig.brush(edit self, floor: Floor) {
   // Brushing only adds to the evidence.
   claim if fails { identical(self, old self) }
   claim if succeeds {
@@ -78,8 +78,6 @@ pub fn Dig.brush(edit self, floor: Floor) -> Part {
     if @evidence.damage.has(id) { panic("only panels have holes, and each is brushed once") }
     @evidence.damage[id] = damage
   }
-
-  part
 }
 
 // The first fragment of a word has a third of its letters, and joins either edge.
@@ -99,8 +97,8 @@ fn first_fragment(seed: Int, id: GapId, missing: Str) -> Fragment {
   }
 }
 
-// The letters that turned up for a gap. They join one edge, or with no `side` they fill the hole.
-pub data Find { id: GapId, letters: Text, side: Side? }
+// The letters that turned up for a gap. They join one edge, or fill the hole.
+pub data Find { id: GapId, letters: Text }
 
 spec fn is_true_to(seed: Int, damage: Damage) -> Bool {
   damage.remains.bears_out(buried.true_word(seed, damage.question))
@@ -115,12 +113,10 @@ fn sieve(seed: Int, id: GapId, damage: Damage, is_last: Bool) -> (Find, Remains)
   :broken(gap) = damage.remains else return none
   word = buried.true_word(seed, damage.question)
   missing = gap.missing_from(word) else panic("surviving letters come from the true word")
-  if is_last or missing != word {
-    return (Find { id, letters: missing, side: none }, :mended(word))
-  }
+  if is_last or missing != word { return (Find { id, letters: missing }, :mended(word)) }
 
   fragment = first_fragment(seed, id, missing)
-  (Find { id, letters: fragment.letters, side: fragment.side }, :broken(gap.joined(fragment)))
+  (Find { id, letters: fragment.letters }, :broken(gap.joined(fragment)))
 }
 
 // Ends the season by sieving the spoil from the floors that have been brushed. Each gap gets a

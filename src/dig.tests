@@ -1,9 +1,11 @@
 test "a floor gives up its panel, then its border, and then nothing" {
   var dig = Dig.new(1)
   expect dig.evidence == Evidence {}
-  expect dig.brush(:baths) == :panel
+  dig.brush(:baths)
+  expect dig.evidence.passages.map(passage => passage.part) == [:panel]
   expect dig.evidence.gap_ids().map(id => id.label()) == ["3a", "3b"]
-  expect dig.brush(:baths) == :border
+  dig.brush(:baths)
+  expect dig.evidence.passages.map(passage => passage.part) == [:panel, :border]
   expect dig.brush(:baths) fails :already_clear
   expect dig.days_left == 3 and dig.evidence.passages.size == 2
 }
@@ -12,7 +14,7 @@ test "a later season's trench is closed" { expect Dig.new(1).brush(:lighthouse) 
 
 test "a season has five days" {
   var dig = Dig.new(1)
-  for floor in [Floor.court, :court, :merchant, :merchant, :baths] { _ = dig.brush(floor) }
+  for floor in [Floor.court, :court, :merchant, :merchant, :baths] { dig.brush(floor) }
   expect dig.brush(:baths) fails :no_days_left
 }
 
@@ -31,7 +33,7 @@ test "the word that was really there fits its gap" (seed: Int) {
 
 test "a gap gets one fragment in its first winter, and the rest in its second" (seed: Int) {
   var dig = Dig.new(seed)
-  _ = dig.brush(:court)
+  dig.brush(:court)
   id = GapId { floor: :court, letter: 'a' }
   word = buried.true_word(seed, :god)
 
@@ -41,7 +43,7 @@ test "a gap gets one fragment in its first winter, and the rest in its second" (
   expect dig.season == 2 and dig.days_left == 5
 
   second = dig.winter()[0]
-  expect second.side is none and gap.head + second.letters + gap.tail == word
+  expect gap.head + second.letters + gap.tail == word
   expect dig.evidence.damage_at(id).remains == :mended(word)
   expect dig.winter().is_empty() and dig.is_finished
 }
@@ -50,7 +52,7 @@ test "the true word fits after any fragment, and the last winter mends everythin
   var dig = Dig.new(seed)
   while not dig.is_finished {
     for floor in Floor.all {
-      if floor.season == dig.season { _ = dig.brush(floor) }
+      if floor.season == dig.season { dig.brush(floor) }
     }
 
     expect dig.winter().all(find => find.letters.size > 0)
@@ -77,7 +79,7 @@ test "nine gaps have a clue, and a winter can name none before its gap is mended
   var dig = Dig.new(seed)
   while not dig.is_finished {
     for floor in Floor.all {
-      if floor.season == dig.season { _ = dig.brush(floor) }
+      if floor.season == dig.season { dig.brush(floor) }
     }
 
     for id in dig.evidence.gap_ids() {

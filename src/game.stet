@@ -2,7 +2,7 @@
 import ./colleague
 import ./dig { Clue, Dig, Find }
 import ./evidence { Evidence }
-import ./floors { Floor, GapId, LineId, Part }
+import ./floors { Floor, GapId, LineId }
 import ./gap { Gap, Restoration }
 import ./journal { Article, Journal }
 
@@ -30,7 +30,7 @@ pub type Game {
 
 pub fn Game.new(seed: Int) -> Game { Game { dig: Dig(seed) } }
 
-pub fn Game.brush(edit self, floor: Floor) -> Part { @dig.brush(floor) }
+pub fn Game.brush(edit self, floor: Floor) { @dig.brush(floor) }
 
 // Why a command can't act on a gap. One that's in print is still open, and can be studied.
 pub type Unavailable = not_uncovered | mended | in_print

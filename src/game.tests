@@ -10,7 +10,7 @@ test "a gap has to be uncovered before it's restored" {
 
 test "a draft can be replaced or erased, and outlasts a refused one" {
   var game = Game(1)
-  _ = game.brush(:court)
+  game.brush(:court)
   _ = game.restore(god, "HERMES")
   _ = game.restore(god, "HECATE")
   expect game.restore(god, "HERA") fails gap.Objection.too_narrow
@@ -21,7 +21,7 @@ test "a draft can be replaced or erased, and outlasts a refused one" {
 // In town 7 the god is HECATE, and the first fragment has the word's first two letters.
 fn with_draft(word: Str) -> Game {
   var game = Game(7)
-  _ = game.brush(:court)
+  game.brush(:court)
   _ = game.restore(god, word)
   game
 }
@@ -53,7 +53,7 @@ test "what's published can't be revised, erased or published again" {
 test "a gap that's buried or mended can't be published, and one with no draft prints nothing" {
   var game = Game(7)
   expect game.publish(god) fails Unavailable.not_uncovered
-  _ = game.brush(:court)
+  game.brush(:court)
   expect game.can_publish(god) and game.publish(god) is none
   for _ in 0..2 { _ = game.winter() }
   expect game.publish(god) fails Unavailable.mended
@@ -70,7 +70,7 @@ test "a fragment draws in a draft's brackets, or rubs it out" {
 
 test "she prints once on a gap, before the fragments come, and only when convinced" {
   var game = with_draft("HERMES")
-  _ = game.brush(:merchant)
+  game.brush(:merchant)
 
   // 1a and 2b have parallels. Nothing that she can count settles 1b or 2a.
   expect game.winter().hers.map(article => (article.id.label(), article.restoration.text()))

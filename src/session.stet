@@ -23,7 +23,7 @@ pub type Session {
 pub fn Session.new(seed: Int) -> Session { Session { game: Game(seed) } }
 
 fn Session.brush(edit self, edit page: Page, floor: Floor) {
-  _ = @game.brush(floor) catch reason {
+  @game.brush(floor) catch reason {
     return page.say(match reason {
       :not_opened => "That trench won't be opened until season {floor.season}."
       :already_clear => "That floor is as clean as it will ever be."

@@ -172,7 +172,7 @@ fn play_beside_model(seed: Int, moves: [Move]) {
     reply = unwrapped(make_move(edit session, move))
 
     if move is :brush(spot) {
-      _ = model.dig.brush(Floor.all[spot % (3 * model.dig.season)]) catch _ { continue }
+      model.dig.brush(Floor.all[spot % (3 * model.dig.season)]) catch _ { continue }
     } else if move is :end_season {
       articles = model.winter()
       post = "Dr. Quarrie catches the last post, and publishes {articles.join(", ")}. Winter."
