@@ -1,30 +1,77 @@
 # Words Under the Dolphins
 
-A game for the terminal. You have three summers to brush clear the nine mosaic floors of Halcyra
-and restore the gaps in their inscriptions. Your colleague, Dr. Quarrie, tests each word against the
-gap's width, the surviving strokes and every parallel found, and tells you what her rival readings
-would mean for the town. Each winter, loose fragments confirm or embarrass what you both published.
+This is a game for the terminal, about guessing lost words from what survives around them. You have
+three summers to brush clear the nine mosaic floors of Halcyra, and to restore the gaps in their
+inscriptions. Your colleague, Dr. Quarrie, tests each word against the gap's width, the surviving
+strokes and every parallel found, and tells you what her rival readings would mean for the town.
+Each winter, loose fragments confirm or embarrass what you both published.
 
-She only counts words. You can beat her by reading what the floors say.
+Your aim is to finish with a better reputation than hers. She only counts words, so you can beat her
+by reading what the floors say.
 
-A season has five days and opens three floors, so one of its six panels and borders has to wait. The
-third winter ends the game.
+**Beware of spoilers.** src/buried.stet has the floors' text and clues, so it spoils the game. So do
+the tests and their transcripts.
 
-She knows what three readings of each gap would mean, and no more. Any other word that fits is
-accepted, and she cites its parallels, but she has no history on file for it and can't tell whether
-it makes sense. She'd always sooner print one of her own, however good yours is.
-
-## Playing
-Build it with `stet build`, and then:
+## Starting a game
+Build the game with `stet build`, and then run it in one of these ways:
 
     tmp/main              # a town at random
     tmp/main --town 42    # the same number always has the same history
 
 It reads and prints whole lines. A game is one sitting, and nothing is saved.
 
-A second town is only partly new. The true words change, but the floors, her readings and the clues'
-places don't, and a stroke or its absence can give a word away to somebody who has played often.
+Here is a first day in town 42, after the welcome. You type what follows each `>`.
 
+```text
+> brush 1
+
+Floor 1: The Dolphin Court
+
+Two dolphins tow a boat full of very small, very seasick people.
+  +~^~^~^~^~^~^~^~^~^~^~^~^~^~^~^~^~^~^~^~^~^~^~^~^~^~^~^~^~^~^+
+  |                   THANKS BE TO [..1a..]                    | 1.1
+  |             WHO SENT DOLPHINS TO LEAD US HERE              | 1.2
+  |                 WHEN WE WERE ONLY [..1b..]                 | 1.3
+  |                        LAID BY VOW                         | 1.4
+  +~^~^~^~^~^~^~^~^~^~^~^~^~^~^~^~^~^~^~^~^~^~^~^~^~^~^~^~^~^~^+
+
+  1a  25 stones wide.
+  1b  25 stones wide.
+
+The border is still buried. Another 'brush 1' would clear it.
+
+Season 1 of 3, with 4 days of digging left.
+
+> restore 1a hermes
+
+Dr. Quarrie kneels with her ruler. "[HERMES] needs 26 stones, and the gap
+has 25. A squeeze, but I've seen worse, and it suits the stroke."
+
+  Yours  [HERMES]   No parallel on any floor so far.
+                    If so: The town's patron was the god of merchants, and
+                    of thieves.
+
+  Rival  [NEREUS]   No parallel on any floor so far.
+                    If so: The town prayed to the Old Man of the Sea, as
+                    fishing villages did.
+
+  Rival  [HECATE]   No parallel on any floor so far.
+                    If so: The town kept the witch goddess's rites, on the
+                    beach, after dark.
+
+"On the wording, [NEREUS] is every bit as good. You're guessing, or you've
+noticed something."
+
+[HERMES] is pencilled in. 'publish 1a' would put it in print.
+
+> publish 1a
+
+[HERMES] goes to the printer for 1a, with 6 points at stake.
+```
+
+Only the fragments will tell whether that was the right word.
+
+## How to play
 | Type | To |
 |-|-|
 | `brush 1` | spend a day on floor 1: its panel first, then its border |
@@ -39,34 +86,51 @@ places don't, and a stroke or its absence can give a word away to somebody who h
 | `winter` | end the season, and sieve for fragments |
 | `help`, `quit` | |
 
-Once fragments have left HE[...], you can type the whole word or just its missing letters: `hecate`
-or `cate`. With letters outside brackets, as in `he[cate]`, it's always the whole word. A word has
-to keep the letters that survive. A short word may be taken for the missing letters, so that `hera`
-gives HE[HERA]: read what's pencilled in before you publish it.
+### Digging
+A season has five days, and only brushing takes a day. Each season opens three floors, so one of its
+six panels and borders has to wait. The third winter ends the game.
 
 If anything is in pencil, or you haven't dug this season, `winter` only warns you. Type it again
 straight away to go on.
 
+### Restoring a word
+Dr. Quarrie accepts a word if it's within one stone of the gap's width, and suits any stroke that
+survives at the gap's edge. A word also has to keep the letters that survive.
+
+Once fragments have left HE[...], you can type the whole word or just its missing letters: `hecate`
+or `cate`. With letters outside brackets, as in `he[cate]`, it's always the whole word. A short word
+may be taken for the missing letters, so that `hera` gives HE[HERA]. Read what's pencilled in before
+you publish it.
+
+She knows what three readings of each gap would mean, and no more. Any other word that fits is
+accepted, and she cites its parallels, but she has no history on file for it and can't tell whether
+it makes sense. She'd always sooner print one of her own, however good yours is.
+
+### Scoring
 Each letter that you publish in brackets wins a point if the word is confirmed, and loses one if
 it's contradicted. Waiting for fragments is safer, but leaves fewer letters to win.
 
+### Clues and footnotes
 Half the gaps have a clue: one line, on some floor, that hints at the word without using it. The
 other half have none. If you think you've found one, `cite` it by the number after its frame, before
-you publish. That takes no day. The line can't have a hole in it, or your word itself.
+you publish. The line can't have a hole in it, or your word itself.
 
 A footnote is printed with its word, and stakes as many points again. It's upheld, and wins them, if
 the word is confirmed and the line is its clue. With any other line, or a word that's contradicted,
-it loses them. You learn a gap's clue in the winter that mends it, if you've uncovered that line. To
-make Dr. Quarrie admit that you read the floors, finish ahead with at least five footnotes upheld.
+it loses them. To make Dr. Quarrie admit that you read the floors, finish ahead with at least five
+footnotes upheld.
 
-To learn what you missed, type `clue 1a`. It takes no day, and you can ask as often as you like. It
-answers about any mended gap, and about one where a fragment has embarrassed a word that you
-published. If that word had a footnote, you have to wait until the gap is mended, since nothing tells
-you before then whether a footnote is the clue. A word that was only in pencil doesn't count, and nor
-does one of Dr. Quarrie's. You're told the line, or that the gap has no clue, or that its clue is
-still under the soil, in which case you can brush it clear and ask again.
+You learn a gap's clue in the winter that mends it, if you've uncovered that line. You can also type
+`clue 1a`, as often as you like. It answers about any mended gap, and about one where a fragment has
+embarrassed a word that you published. If that word had a footnote, you have to wait until the gap
+is mended, since nothing tells you before then whether a footnote is the clue. A word that was only
+in pencil doesn't count, and nor does one of Dr. Quarrie's. You're told the line, or that the gap
+has no clue, or that its clue is still under the soil, in which case you can brush it clear and ask
+again.
 
-src/buried.stet has the floors' text and clues, so it spoils the game. So do the tests.
+### Playing again
+A second town is only partly new. The true words change, but the floors, her readings and the clues'
+places don't, and a stroke or its absence can give a word away to somebody who has played often.
 
 ## What's proved
 The proofs are about the game's rules. Throughout, it's only tested that your command reaches the

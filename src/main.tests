@@ -75,3 +75,10 @@ test "a sitting reads exactly as its transcript does" with scenarios {
   )
   scenarios.run(main, autostart: false, () => { check_transcript(town, transcript_in(file)) })
 }
+
+const readme: Str = embed "../README.md"
+
+test "the example in README.md runs as it's shown" with scenarios {
+  example = readme.cut_text("```text\n").1?.cut_text("```").0 else panic("it has an example")
+  scenarios.run(main, autostart: false, () => { check_transcript(42, "{example}\n") })
+}
