@@ -133,29 +133,26 @@ A second town is only partly new. The true words change, but the floors, her rea
 places don't, and a stroke or its absence can give a word away to somebody who has played often.
 
 ## What's proved
-The proofs are about the game's rules. Throughout, it's only tested that your command reaches the
-right rule, that the screen reports the result truly, and that no move crashes the game.
-Which line is each gap's clue, and finding a line by its number, are only tested too.
+`stet prove` shows that these hold in every game. They're about the game's rules, and don't cover the
+whole way from your keyboard to the screen. The next section has what they leave out.
 
 **The floors**
 - No move changes a passage that's been uncovered, or a letter that survives in a damaged word.
 - A restoration is written as the surviving letters with the restored ones between them in brackets.
 - In the drawing of a floor, a whole word is written as it survives. A damaged one begins and ends
   with its own surviving letters, with brackets between them, and your pencilled letters go inside.
-  The brackets on the other screens are only tested.
 
 **Restoring**
 - In an unmended gap where you haven't published, a restoration is accepted exactly when it's all
-  letters, is within one stone of the gap's width and suits the strokes. The letters' widths, and
-  which letters suit a stroke, are only tested.
+  letters and, going by the game's alphabet, is within one stone of the gap's width and suits the
+  strokes.
 - A word that keeps the surviving letters and passes that test is pencilled in, as that very word.
-- If you mark a whole word with brackets, as in `he[cate]`, either that very word is pencilled in or
-  nothing in pencil changes. Reading the brackets is only tested.
+- Once your brackets have been read as marking a whole word, either that very word is pencilled in or
+  nothing in pencil changes.
 - Restoring, citing, erasing or publishing one gap leaves what's in pencil elsewhere as it was. A
-  winter keeps just the pencilled words that still fit. That brushing leaves your pencilled words and
-  footnotes alone is only tested.
+  winter keeps just the pencilled words that still fit.
 - If the word that was really there fits its gap before a winter, then afterward it still fits, or
-  the fragments spell it. That it fits when the gap is first uncovered is only tested.
+  the fragments spell it.
 
 **Dr. Quarrie**
 - Restoring, citing, erasing and publishing leave the evidence as it was.
@@ -164,8 +161,8 @@ Which line is each gap's clue, and finding a line by its number, are only tested
   aside that the same guess in another gap is no help.
 - Her parallels for a word are the places where it survives whole: none is invented or missed, and
   each has the right floor.
-- To compare a parallel with a gap, she counts the matching words on each side, and stops at the first
-  difference, hole or line's end. That she compares the right two places is only tested.
+- Given two places to compare, she counts the matching words on each side, and stops at the first
+  difference, hole or line's end.
 - She considers each of her readings that fits, and ranks them by a point for each parallel and one
   for each shared neighbor. She's convinced exactly when one has more points than every other, or is
   the only one.
@@ -173,29 +170,28 @@ Which line is each gap's clue, and finding a line by its number, are only tested
   where she hasn't yet published.
 
 **Footnotes**
-- A line is accepted exactly when a word is in pencil there, and the line is uncovered, has no hole
-  and doesn't have that word whole. It then becomes the word's footnote. A refusal changes nothing.
-  Which reason is given for it is only tested.
+- A line is accepted exactly when a word is in pencil there, and the line that's found for its number
+  is uncovered, has no hole and doesn't have that word whole. It then becomes the word's footnote. A
+  refusal changes nothing.
 - A pencilled footnote stays with its word through a winter, a refusal or the same word typed again,
   and never passes to a different word. It's printed with its word. Dr. Quarrie prints none.
-- A footnote is upheld, and wins, exactly when the fragments spell its word and its line is the gap's
-  clue. Otherwise it loses once its word is confirmed or embarrassed.
+- A footnote is upheld, and wins, exactly when the fragments spell its word and its line is the one
+  that the game has down as the gap's clue. Otherwise it loses once its word is confirmed or
+  embarrassed.
 - Until its gap is mended, a footnote has the same fate, stake and score whichever line it cites.
-  That the screens don't give away whether it's the clue is only tested.
 
 **Asking for a clue**
 - `clue` says only that it's too soon wherever you can still publish, and on any unmended gap where
   you have a footnote.
 - A gap's clue is due exactly when the gap is mended, or a fragment contradicts a word that you
-  published there with no footnote. That the reply then names the right line, or rightly says that
-  the clue is buried or that there's none, is only tested.
+  published there with no footnote.
 - While a gap's clue is buried, the reply has no line's number or words.
 - Asking leaves the days, the pencil, the journal and Dr. Quarrie's evidence as they were.
 
 **Winter**
-- A season with all five of its days left, or with a word in pencil, doesn't end unless the line just
-  before was a `winter` that was held back. One that's held back changes nothing in the game. That it
-  prints the warning, that the second one goes on, and the counting of days are only tested.
+- While the game counts all five of a season's days as left, or a word is in pencil, the season
+  doesn't end unless the line just before was a `winter` that was held back. One that's held back
+  changes nothing in the game.
 
 **The journal**
 - Nothing in print, word or footnote, is changed or withdrawn, and an author prints at most once on
@@ -206,34 +202,76 @@ Which line is each gap's clue, and finding a line by its number, are only tested
   embarrassed, and is at stake until then. A footnote wins, loses or stakes as many again.
 
 **The screen**
-- No line of the welcome or of any reply is wider than 76 columns. Where a line is broken, that no
-  letter is lost there, and the width of `--help` are only tested.
+- No line of the welcome or of any reply is wider than 76 columns.
 
 The build also keeps the code from peeking. Only the digging code may read the buried text, the true
 words or where the clues lie, and only the game's rules may ask it for an unmended gap's clue. Neither
 Dr. Quarrie nor a floor's drawing or a report can look ahead by digging in a copy of the site.
 
 ## What's only tested
-- That each word of capitals that a screen shows outside brackets survives in the very place that the
-  screen gives for it, whoever guessed what (src/rules/brackets.tests).
-- That the citations, stock phrases, rivals, remarks and articles on the screen are those of a plain
-  model, which never sees a guess (src/rules/argument.tests).
-- That towns which have yielded the same finds show the same floors, close-ups, replies and articles,
+`stet test` tries these on examples and on generated games, which is less than a proof. Throughout,
+it's only tested that your command reaches the right rule, that the screen reports the result truly,
+and that no move crashes the game. So is each of the following.
+
+**The floors**
+- On every screen, each word of capitals outside brackets survives in the very place that the screen
+  gives for it, whoever guessed what (src/rules/brackets.tests).
+- The floors, the close-ups and the map are drawn rightly.
+- A floor suggests another `brush` just when it would work (src/rules/advice.tests).
+
+**Restoring**
+- The alphabet has the right width for each letter, and the right letters for each stroke.
+- Your brackets are read rightly, and any other entry is rightly taken as the whole word or its
+  missing letters. A refused word gets the right reason (src/rules/entries.tests and
+  src/replies/restoring.tests).
+- `cite`, `publish` and `erase` act on the gap that you named, brushing leaves your pencilled words
+  and footnotes alone, and what the game says of the pencil is true (src/rules/pencil.tests).
+
+**Dr. Quarrie**
+- She compares the right two places. The parallels, stock phrases, rivals, remarks and articles on
+  the screen are those of a plain model, which never sees a guess (src/rules/argument.tests).
+- Towns that have yielded the same finds show the same floors, close-ups, replies and articles,
   although their lost words differ (src/rules/towns.tests).
-- That the journal, the winter's verdicts and clues, the replies to `clue`, the errata and the parting
-  words agree with a score that's kept by hand (src/rules/score.tests), and that five upheld footnotes
-  convince her where four don't (src/replies/ending.tests).
-- That `cite`, `publish` and `erase` act on the gap that you named, that what the game says of the
-  pencil is true, and that `winter` warns you just when it should (src/rules/pencil.tests).
-- That citing a gap's clue and citing another line give the same screens, but for the line itself,
-  until that gap is mended (src/rules/secrecy.tests).
-- That a floor suggests another `brush` just when it would work (src/rules/advice.tests).
-- That fragments do turn up each winter, and that the last one fills every uncovered gap.
-- That she never calls a word original if she has a parallel for it, or says that it's the wrong
-  kind of word.
-- Whether any other entry is taken as the whole word or its missing letters, and which reason she
-  gives for a refusal.
-- The rest of what makes the game fair: a fresh gap has a rival reading, each reading has a different
-  clue if any has one, and each gap's parallel or clue can be uncovered in the season that opens it.
-  Only a reader can judge whether a clue points to the right word.
-- The commands and the drawings.
+- She never calls a word original if she has a parallel for it, or says that it's the wrong kind of
+  word (src/rules/remarks.tests).
+
+**Footnotes**
+- A number finds the right line, and a refused footnote gets the right reason.
+- The game has the right line down as each gap's clue.
+- Citing a gap's clue and citing another line give the same screens, but for the line itself, until
+  that gap is mended (src/rules/secrecy.tests).
+
+**Asking for a clue**
+- Once a clue is due, the reply names the right line, or rightly says that the clue is buried or that
+  there's none. So does the winter that mends the gap, if it has a clue (src/rules/score.tests).
+
+**Winter**
+- The days are counted rightly. A `winter` warns you just when it should, and the second one goes on
+  (src/rules/pencil.tests).
+- Fragments do turn up each winter, and the last one fills every uncovered gap.
+
+**The journal**
+- The journal, the winter's verdicts, the errata and the parting words agree with a score that's kept
+  by hand (src/rules/score.tests).
+- Five upheld footnotes convince her where four don't (src/replies/ending.tests).
+
+**The screen**
+- A long line is broken in the right place, and loses no letter there. `--help` is no wider than the
+  game.
+
+**Fairness**
+- The word that was really there fits its gap when that's first uncovered, and so does a rival.
+- Each reading of a gap has a different clue, if any has one. Only a reader can judge whether a clue
+  points to the right word.
+- Each gap's parallel or clue can be uncovered in the season that opens it.
+
+## Finding your way in the code
+src/session.stet takes each command, and src/game.stet has the rules of play. Each module begins by
+saying what it's for, and NOTES.md has the rules that this page doesn't give.
+
+A module's own tests lie beside it. Those that play the game are in two folders: src/replies/ has
+exact replies, by subject, and src/rules/ checks rules on generated games. They play by the scripts
+of src/playing.tests, and get their moves from src/moves.tests. src/main.tests replays the whole
+sittings in src/transcripts/, and the example above.
+
+Before a change lands, run `stet prove --thorough` and then `stet test --thorough --scripts`.
