@@ -62,7 +62,7 @@ pub fn Game.can_publish(self, id: GapId) -> Bool {
 
 // In the order of the site plan.
 pub fn Game.pencilled_gaps(self) -> List<GapId> {
-  @dig.evidence.gap_ids().filter(id => @drafts.has(id))
+  @drafts.keys().sorted_by(id => (id.floor.number(), Int(id.letter)))
 }
 
 spec fn Game.keeps_other_drafts_of(self, earlier: Game, id: GapId) -> Bool {
