@@ -50,7 +50,7 @@ pub fn Game.unpublished_gap(self, id: GapId) -> Gap {
   gap
 }
 
-// Fails with the reason why the player can't.
+// If the player can't publish on this gap, this fails with the reason.
 fn Game.check_can_publish(self, id: GapId) { _ = @unpublished_gap(id) }
 
 pub fn Game.can_publish(self, id: GapId) -> Bool {

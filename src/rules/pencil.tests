@@ -1,14 +1,14 @@
 // Keeps a note of what's in pencil as a player could, from what the game announces. Both the game's
 // own pencil and all that it says about it have to agree with those notes. So do its warnings.
 import ../command { Mistake }
-import ../floors { Floor, GapId }
+import ../floors { Floor, GapId, seasons }
 import ../help { example_command }
 import ../moves { Move, Spot, lines_for }
 import ../playing { drawn_line, unwrapped }
 import ../session { Session, game_of }
 
 // Unlike a Move, the others may name any gap on the site, even one that's buried, mended or in
-// print.
+// print. And `winter` is typed just once, so it may only draw a warning.
 type Step = move(Move) | publish(Spot) | erase(Spot) | winter | winter_after(Aside)
 
 // Something that's typed between two winters.
@@ -201,6 +201,8 @@ test "winter warns just when it should, in a game that begins with nothing dug" 
 ) {
   var player = Player { session: Session(seed) }
   for step in steps { player.take_step(step) }
-  for _ in 0..6 { player.enter("winter") }
+
+  // Two `winter`s are always enough to end a season.
+  for _ in 0..2 * seasons { player.enter("winter") }
   expect player.session.is_over
 }
